@@ -1,0 +1,36 @@
+fn closeness_of(a: Str, b: Str) -> Int { closeness(of(a.words().list()), of(b.words().list())) }
+
+test "closeness is the share of the senses that two meanings have in common" {
+  expect closeness_of("tool sewing", "sewing tool") == 100
+  expect closeness_of("tool sewing", "tool garden") == 50
+  expect closeness_of("tool sewing", "bird") == 0
+  expect closeness_of("tool tool sewing", "tool garden") == 50
+}
+
+test "a subject counts for more than an association, and that for more than a trait" {
+  thimble = "sewing finger metal"
+  expect closeness_of(thimble, "sewing cut sharp") == 50
+  expect closeness_of(thimble, "jewel finger round") == 33
+  expect closeness_of(thimble, "kitchen cut metal") == 16
+}
+
+test "a meaning needs senses, and only listed ones" {
+  expect of([]) fails :no_senses
+  expect of(["tool", "sowing"]) fails :unknown_sense("sowing")
+}
+
+test "no sense is listed twice" {
+  expect weights.size == [subjects, associations, traits].sum(list => list.words().count())
+}
+
+fn pick(first: u8, others: [u8]) -> Meaning {
+  senses = weights.keys()
+  of(([first] + others).map(at => senses[Int(at) % senses.size][..]))
+}
+
+test "closeness is the same both ways, from 0 to 100" (a: (u8, List<u8>), b: (u8, List<u8>)) {
+  (first, second) = (pick(a.0, a.1), pick(b.0, b.1))
+  expect closeness(first, second) == closeness(second, first)
+  expect 0 <= closeness(first, second) <= 100
+  expect closeness(first, first) == 100
+}
