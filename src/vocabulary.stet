@@ -1,0 +1,91 @@
+// The words that she knows, which are listed in words/.
+//
+// A line there is a word's spellings, its respelling and its senses, as in `colour/color KU-lur
+// look`. A line in brackets gives senses to all of the words below it, up to the next such line.
+import ./meaning { Meaning }
+import ./sound { Sound }
+
+pub data Word { spelling: Text, other_spellings: List<Text>, sound: Sound, meaning: Meaning }
+
+// The two ways in which one word can be near another.
+pub type Channel = meaning | sound
+
+// From 0 to 100.
+pub fn Word.closeness(self, other: Word, channel: Channel) -> Int {
+  match channel {
+    :meaning => meaning.closeness(@meaning, other.meaning)
+    :sound => sound.closeness(@sound, other.sound)
+  }
+}
+
+// Whether `typed` is this word, in any of its spellings, with or without an ending.
+pub fn Word.answers_to(self, typed: Str) -> Bool {
+  claim if typed == @spelling { result }
+
+  typed == @spelling or stems(typed).any(stem => stem == @spelling or @other_spellings.has(stem))
+}
+
+// Each ending, and what the word may have had in its place. "Tapes" is "tape" before it's "tap".
+const endings: List<(Str, Str)> = [
+  ("", ""),
+  ("s", ""),
+  ("es", ""),
+  ("ies", "y"),
+  ("ing", "e"),
+  ("ing", ""),
+  ("ed", "e"),
+  ("ed", ""),
+]
+
+fn stems(typed: Str) -> List<Text> {
+  endings.filter_map(((ending, replaced)) => "{try typed.strip_suffix(ending)}{replaced}")
+}
+
+const word_lists: [(Str, Str)] = embed "words/"
+pub const words: List<Word> = word_lists.flat_map(((_, text)) => parse(text))
+const positions: Map<Text, Int> = index(words)
+
+pub fn find(typed: Str) -> read Word? {
+  for stem in stems(typed) {
+    if positions.get(stem) is some(position) { return words[position] }
+  }
+
+  none
+}
+
+type BadEntry = incomplete(Text) | listed_twice(Text)
+
+fn parse(text: Str) -> List<Word> {
+  var parsed = List<Word>(), heading = List<Str>()
+  for line in text.lines() {
+    if line.is_blank() { continue }
+    if line.starts_with("[") {
+      heading = line.trim_start_chars("[").trim_end_chars("]").words().list()
+      continue
+    }
+
+    fields = line.words().list()
+    [spelled, respelling, ..] = fields else fail BadEntry.incomplete(line)
+    spellings = spelled.split('/').list()
+    parsed.push(Word {
+      spelling: spellings[0],
+      other_spellings: spellings[1..].map(other => "{other}"),
+      sound: sound.parse(respelling),
+      meaning: meaning.of(heading + fields[2..]),
+    })
+  }
+
+  parsed
+}
+
+fn index(listed: [Word]) -> Map<Text, Int> {
+  var by_spelling = Map<Text, Int>()
+  for position, word in listed {
+    for spelling in [word.spelling] + word.other_spellings {
+      if by_spelling.has(spelling) { fail BadEntry.listed_twice(spelling) }
+      by_spelling[spelling] = position
+    }
+  }
+
+  by_spelling
+}

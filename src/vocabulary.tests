@@ -1,0 +1,64 @@
+fn found(typed: Str) -> Text? { (try find(typed)).spelling }
+
+test "a word is found by any spelling, with or without an ending" {
+  expect found("needle") == "needle"
+  expect found("needles") == "needle"
+  expect found("patches") == "patch"
+  expect found("stitching") == "stitch"
+  expect found("weaving") == "weave"
+  expect found("darned") == "darn"
+  expect found("pyjamas") == found("pajamas")
+  expect found(each("", "s", "needl", "xyzzy")) is none
+}
+
+test "a heading gives its senses to the words below it" {
+  [pin, bee] = parse("[tool sewing]\npin pin sharp\n\n[insect]\nbee bee\n") else panic("two words")
+  expect pin.meaning == meaning.of(["tool", "sewing", "sharp"])
+  expect bee.meaning == meaning.of(["insect"])
+}
+
+test "a mistake in a word list is refused" {
+  expect parse("[tool]\npin") fails BadEntry.incomplete("pin")
+  expect index(parse("[tool]\npin pin\npeg/pin peg")) fails BadEntry.listed_twice("pin")
+}
+
+test "every spelling is in lower-case letters, and finds its own word" {
+  for word in words {
+    for spelling in [word.spelling] + word.other_spellings {
+      expect spelling.bytes.all(letter => letter is 'a'..='z')
+      expect found(spelling) == word.spelling
+      expect word.answers_to(spelling)
+    }
+  }
+}
+
+// A rough count from the letters alone, to catch a respelling that's on the wrong line or has lost
+// a piece.
+fn vowel_groups(spelling: Str) -> Int {
+  spelling.trim_suffix("e").split_in(consonants).count(group => not group.is_empty())
+}
+
+const consonants = ascii_set("bcdfghjklmnpqrstvwxz")
+
+test "every word has about as many syllables as its spelling suggests" {
+  doubtful =
+    words.filter(word => (word.sound.rhythm().syllables - vowel_groups(word.spelling)).abs() > 1)
+  expect doubtful.map(word => word.spelling) == []
+}
+
+fn is_nearer(channel: Channel, target: Str, nearer: Str, farther: Str) -> Bool {
+  [word, near, far] = [target, nearer, farther].map(
+    typed => copy (find(typed) else panic("listed"))
+  ) else panic("three words")
+  word.closeness(near, channel) > word.closeness(far, channel)
+}
+
+test "closeness among sewing things and clothes agrees with common sense" {
+  expect is_nearer(:meaning, "thimble", "needle", "glove")
+  expect is_nearer(:meaning, "thimble", "glove", "trousers")
+  expect is_nearer(:meaning, "lapel", "collar", "sleeve")
+  expect is_nearer(:meaning, "lapel", "sleeve", "sock")
+  expect is_nearer(:meaning, "mannequin", "dummy", "statue")
+  expect is_nearer(:sound, "thimble", "spindle", "bobbin")
+  expect is_nearer(:sound, "mannequin", "cardigan", "dummy")
+}
