@@ -1,0 +1,250 @@
+[gauge measure]
+barometer/barometre bu-RO-mi-tur weather air predict wall dial glass wood
+weatherglass WE-dhur-glahs weather predict glass
+thermometer thur-MO-mi-tur weather heat glass medicine
+hygrometer hai-GRO-mi-tur weather water air dial
+anemometer a-ni-MO-mi-tur weather blow turn
+manometer ma-NO-mi-tur air science
+altimeter AL-ti-mee-tur aircraft air dial
+speedometer spee-DO-mi-tur vehicle move dial
+pedometer pi-DO-mi-tur foot move
+thermostat THUR-mu-stat heat wall dial
+weathervane/vane WE-dhur-vayn weather blow turn metal
+gauge gayj dial
+meter MEE-tur dial machine
+dial DAI-ul dial round
+compass KUM-pus travel dial boat
+sextant SEK-stunt boat sky look
+clock klok time dial wall sound
+watch woch time dial hand small
+stopwatch STOP-woch time dial sport
+chronometer kru-NO-mi-tur time dial boat
+timer TAI-mur time kitchen sound
+hourglass OWR-glahs time glass
+sundial SUN-dai-ul time dial garden
+metronome/metranome ME-tru-nohm music rhythm time swing sound wood
+ruler ROO-lur school long wood
+scales skaylz kitchen shop dial
+
+[tool]
+tool tool work
+instrument IN-stru-munt music gauge
+gadget GA-jit machine small
+device di-VAIS machine
+hammer HA-mur push swing metal
+nail nayl fasten finger metal sharp
+screw skroo fasten turn metal
+saw saw cut wood sharp
+chisel CHI-zul cut wood sharp
+axe aks cut tree swing
+drill dril turn machine sharp
+spanner SPA-nur turn metal
+pliers PLAI-urz hand metal
+tweezers TWEE-zurz finger metal small
+razor RAY-zur cut head sharp
+comb kohm head clean
+brush brush clean art
+broom broom clean home long
+mop mop clean water
+spade spayd garden land
+rake rayk garden autumn
+plough/plow plow farm land
+ladder LA-dur wall long wood
+hook huuk hang metal sharp
+peg peg hang fasten wood
+key kee turn metal small home
+lock lok fasten protect metal
+chain chayn fasten rope metal
+rope rohp rope fasten long
+cord kord rope string
+string string string fasten
+knot not rope fasten
+net net rope fish water
+harness HAR-nis rope fasten protect
+pole pohl push long wood
+stick stik tree long wood
+umbrella um-BRE-lu weather protect cloth fold
+parasol PA-ru-sol light protect cloth silk
+pen pen writing hand
+pencil PEN-sul writing hand wood
+ink ingk writing black
+
+[tool look]
+telescope TE-li-skohp eye sky science glass long hollow
+microscope MAI-kru-skohp eye science glass small
+periscope PE-ri-skohp eye boat war glass hollow
+spyglass SPAI-glahs eye boat glass long hollow
+binoculars bi-NO-kyu-lurz eye glass
+spectacles SPEK-tu-kulz eye glass help
+glasses GLAH-siz eye glass help
+monocle MO-nu-kul eye glass round
+lens lenz eye glass round
+prism PRI-zum light colour glass
+mirror MI-rur glass wall light
+camera KAM-ru machine memory art
+
+[tool kitchen]
+knife naif cut metal sharp
+fork fork food metal sharp
+spoon spoon food metal small
+ladle LAY-dul food metal hollow
+whisk wisk turn metal
+sieve siv metal round
+colander KO-lun-dur water metal hollow
+funnel FU-nul water hollow
+
+[container]
+container kun-TAY-nur keep
+cup kup kitchen drink small hollow
+mug mug kitchen drink hollow
+bowl bohl kitchen food round hollow
+plate playt kitchen food round flat
+dish dish kitchen food
+saucer SAW-sur kitchen round flat
+pot pot kitchen hollow
+pan pan kitchen heat metal
+kettle KE-tul kitchen heat water metal
+teapot TEE-pot kitchen drink
+jug jug kitchen water hollow
+jar jar kitchen keep glass
+bottle BO-tul drink glass hollow
+vase vahz flower ornament glass
+tin tin keep metal
+box boks keep wood
+casket KAHS-kit keep jewel death
+coffin KO-fin death wood long
+trunk trungk keep travel large
+suitcase SOOT-kays carry travel
+bag bag carry
+purse purs carry money leather
+basket BAHS-kit carry
+bucket BU-kit carry water metal
+barrel BA-rul drink wood round
+tube tyoob long hollow round
+cylinder SI-lin-dur long hollow round
+pipe paip blow long hollow
+
+[furniture home]
+furniture FUR-ni-chur wood
+table TAY-bul flat wood
+desk desk writing wood
+chair chair sit wood
+stool stool sit wood small
+bench bench sit wood long
+sofa SOH-fu sit soft
+cushion KUU-shun sit soft
+bed bed sleep soft
+cradle KRAY-dul sleep swing young
+hammock HA-muk sleep swing hang
+pillow PI-loh sleep head soft
+blanket BLANG-kit sleep cover wool
+sheet sheet sleep cloth white
+wardrobe WOR-drohb clothing keep wood
+hanger HANG-ur clothing hang
+cupboard KU-burd keep wood
+cabinet KA-bi-net keep wood glass
+drawer dror keep wood
+shelf shelf keep wall wood
+carpet KAR-pit foot cover wool
+curtain KUR-tun window cloth hang theatre
+bath bahth water clean
+stove stohv kitchen heat
+oven U-vun kitchen heat
+fan fan air blow turn ceiling
+
+[furniture light]
+chandelier/chandalier shan-du-LEER ornament ceiling hang glass precious large
+candelabra/candelabrum kan-du-LAH-bru ornament heat metal precious
+candlestick KAN-dul-stik heat metal
+candle KAN-dul heat church
+lamp lamp home glass
+lampshade LAMP-shayd home cover ceiling
+lantern LAN-turn carry hang glass
+sconce skons wall ornament
+bulb bulb glass round ceiling
+torch torch carry hand
+spotlight SPOT-lait theatre show
+footlights FUUT-laits theatre foot
+limelight LAIM-lait theatre white
+
+[machine]
+machine mu-SHEEN work metal
+engine EN-jin vehicle move metal
+wheel weel vehicle turn round
+pendulum PEN-dyu-lum time swing rhythm hang
+clockwork KLOK-wurk time turn toy
+radio RAY-dee-oh sound speak home
+television/tv TE-li-vi-zhun look show home
+telephone/phone TE-li-fohn speak ear
+microphone MAI-kru-fohn speak sound theatre
+gramophone GRA-mu-fohn music sound turn
+projector pru-JEK-tur light look show
+typewriter TAIP-rai-tur writing keyboard
+computer kum-PYOO-tur number keyboard
+ventilator VEN-ti-lay-tur air blow medicine
+alarm u-LARM sound protect time
+
+[toy]
+toy toy game young
+kaleidoscope/kaleidascope ku-LAI-du-skohp look eye turn colour pattern glass hollow
+zoetrope ZOH-ee-trohp look turn move
+ball bawl game throw round
+marble MAR-bul game glass round small
+kite kait sky fly air string
+balloon bu-LOON party air fly round
+bubble BU-bul air water round
+yoyo YOH-yoh string turn
+rattle RA-tul sound young
+teddy TE-dee animal soft
+jigsaw JIG-saw game pattern
+puzzle PU-zul game learn
+swing swing swing rope sit
+
+[treasure]
+heirloom/hierloom AIR-loom family keep give memory death old precious
+keepsake KEEP-sayk keep memory love small
+memento mu-MEN-toh keep memory
+souvenir soo-vu-NEER keep memory travel
+relic RE-lik keep church old
+antique an-TEEK furniture old precious
+inheritance in-HE-ri-tuns family give death money law
+legacy LE-gu-see give death memory law
+bequest bi-KWEST give death law
+heritage HE-ri-tij family memory old
+birthright BURTH-rait family law
+dowry DOW-ree family wedding give money
+treasure TRE-zhur keep money precious
+fortune FOR-chun money predict
+gift gift give party
+trinket TRING-kit ornament small
+trophy TROH-fee sport keep metal
+prize praiz game give
+
+[material]
+metal ME-tul metal
+steel steel metal sharp
+brass brahs metal music yellow
+copper KO-pur metal red
+silver SIL-vur metal precious
+gold gohld metal precious yellow
+mercury MUR-kyu-ree metal science measure
+wire WAI-ur metal string
+wood wuud wood tree
+glass glahs glass window
+crystal KRIS-tul glass light precious
+china CHAI-nu kitchen asia white
+paper PAY-pur paper writing flat
+tissue TI-shoo paper soft
+cardboard KARD-bord paper
+plastic PLAS-tik make
+rubber RU-bur soft
+leather LE-dhur leather animal
+fur fur animal soft
+wax waks light soft
+plaster PLAH-stur wall medicine white
+stone stohn stone land
+brick brik stone building
+coal kohl heat black
+paint paynt colour art
+glue gloo fasten
+soap sohp clean
