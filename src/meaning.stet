@@ -4,9 +4,10 @@
 const subjects = """
   action aircraft animal art bird boat body building church cloth clothing colour container death
   document drink event fair family farm feeling figure fish flower food fruit furniture game garden
-  gauge home illness insect jewel kitchen land language law machine material medicine money music
-  number ornament party person place plant quality room school science sewing shop sky sport theatre
-  time tool toy travel treasure tree vegetable vehicle war water weapon weather wedding work writing
+  gauge home idea illness insect jewel kitchen land language law machine material medicine money
+  music number ornament party person place plant quality room school science sewing shop sky sport
+  theatre time tool toy travel treasure tree vegetable vehicle war water weapon weather wedding work
+  writing
   """
 
 // What it does, and what it goes with.

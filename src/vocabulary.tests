@@ -35,7 +35,9 @@ test "every spelling is in lower-case letters, and finds its own word" {
 // A rough count from the letters alone, to catch a respelling that's on the wrong line or has lost
 // a piece.
 fn vowel_groups(spelling: Str) -> Int {
-  spelling.trim_suffix("e").split_in(consonants).count(group => not group.is_empty())
+  has_sounded_ending = ["ble", "gle", "tle", "tre"].any(ending => spelling.ends_with(ending))
+  sounded = if has_sounded_ending { spelling } else { spelling.trim_suffix("e") }
+  sounded.replace("ia", "iha").split_in(consonants).count(group => not group.is_empty())
 }
 
 const consonants = ascii_set("bcdfghjklmnpqrstvwxz")
@@ -61,4 +63,35 @@ test "closeness among sewing things and clothes agrees with common sense" {
   expect is_nearer(:meaning, "mannequin", "dummy", "statue")
   expect is_nearer(:sound, "thimble", "spindle", "bobbin")
   expect is_nearer(:sound, "mannequin", "cardigan", "dummy")
+}
+
+test "closeness across the whole vocabulary agrees with common sense" {
+  expect is_nearer(:meaning, "barometer", "thermometer", "clock")
+  expect is_nearer(:meaning, "barometer", "clock", "sofa")
+  expect is_nearer(:meaning, "parachute", "glider", "bus")
+  expect is_nearer(:meaning, "parachute", "umbrella", "parakeet")
+  expect is_nearer(:meaning, "apprentice", "trainee", "student")
+  expect is_nearer(:meaning, "apprentice", "student", "uncle")
+  expect is_nearer(:meaning, "ventriloquist", "puppeteer", "dancer")
+  expect is_nearer(:meaning, "chandelier", "candelabra", "torch")
+  expect is_nearer(:meaning, "metronome", "pendulum", "trumpet")
+  expect is_nearer(:meaning, "confetti", "streamer", "cake")
+  expect is_nearer(:meaning, "gondola", "punt", "submarine")
+  expect is_nearer(:meaning, "gondola", "canoe", "bus")
+  expect is_nearer(:meaning, "kaleidoscope", "telescope", "teddy")
+  expect is_nearer(:meaning, "chrysanthemum", "dahlia", "daffodil")
+  expect is_nearer(:meaning, "chrysanthemum", "daffodil", "oak")
+  expect is_nearer(:meaning, "cataract", "glaucoma", "asthma")
+  expect is_nearer(:meaning, "heirloom", "keepsake", "trophy")
+  expect is_nearer(:sound, "barometer", "thermometer", "butter")
+  expect is_nearer(:sound, "parachute", "parakeet", "umbrella")
+  expect is_nearer(:sound, "confetti", "spaghetti", "coffin")
+  expect is_nearer(:sound, "kaleidoscope", "microscope", "kettle")
+  expect is_nearer(:sound, "heirloom", "airline", "helmet")
+}
+
+test "sound goes by the ear and not by the spelling" {
+  expect is_nearer(:sound, "chandelier", "cavalier", "chapel")
+  expect is_nearer(:sound, "heir", "air", "hear")
+  expect is_nearer(:sound, "cymbal", "symbol", "cylinder")
 }

@@ -1,7 +1,7 @@
 [gauge measure]
 barometer/barometre bu-RO-mi-tur weather air predict wall dial glass wood
 weatherglass WE-dhur-glahs weather predict glass
-thermometer thur-MO-mi-tur weather heat glass medicine
+thermometer thur-MO-mi-tur weather air heat wall glass medicine
 hygrometer hai-GRO-mi-tur weather water air dial
 anemometer a-ni-MO-mi-tur weather blow turn
 manometer ma-NO-mi-tur air science

@@ -1,0 +1,254 @@
+[vehicle boat water]
+gondola/gondala GON-du-lu italy travel love push long black wood
+punt punt push flat wood
+boat boht travel
+ship ship travel large
+canoe ku-NOO long wood
+kayak KAI-ak sport long
+rowboat ROH-boht wood small
+dinghy DING-gee small
+skiff skif small wood
+raft rahft flat wood
+barge barj carry long flat
+narrowboat NA-roh-boht home long
+ferry FE-ree travel carry
+vaporetto va-pu-RE-toh italy travel machine
+yacht yot blow precious
+sailboat SAYL-boht blow
+schooner SKOO-nur blow wood
+galleon GA-lee-un blow old
+trawler TRAW-lur fish work
+lifeboat LAIF-boht protect help
+submarine SUB-mu-reen war metal
+
+[boat water]
+oar or push long wood
+paddle PA-dul push flat wood
+sail sayl cloth blow white
+mast mahst long wood
+anchor ANG-kur fasten metal
+lifejacket LAIF-ja-kit protect clothing
+canal ku-NAL place italy long
+harbour/harbor HAR-bur place protect
+
+[aircraft sky air]
+parachute/parashoot PA-ru-shoot fall protect war cloth rope silk white
+aeroplane/airplane/plane AIR-u-playn vehicle fly travel
+aircraft AIR-krahft vehicle fly
+glider GLAI-dur vehicle fly fall
+paraglider PA-ru-glai-dur fly fall cloth sport
+helicopter HE-li-kop-tur vehicle fly turn
+airship AIR-ship vehicle fly large
+zeppelin ZE-pu-lin vehicle fly war
+bomber BO-mur vehicle fly war
+spitfire SPIT-fai-ur vehicle fly war
+rocket RO-kit vehicle fly heat
+airline AIR-lain fly travel
+skydiving/skydive SKAI-dai-ving fall sport
+ripcord RIP-kord fall rope
+
+[vehicle]
+vehicle VEE-i-kul travel move
+car kar travel machine
+taxi TAK-see travel money black
+bus bus travel large red
+tram tram travel machine
+train trayn travel machine long
+lorry/truck LO-ree carry large
+van van carry
+bicycle/bike BAI-si-kul travel turn foot
+scooter SKOO-tur travel italy
+carriage KA-rij travel animal old
+cart kart carry farm wood
+pram pram push young
+sledge slej cold wood
+tractor TRAK-tur farm machine
+ambulance AM-byu-luns medicine
+
+[weapon war]
+weapon WE-pun
+gun gun metal sound
+bomb bom fall sound
+cannon KA-nun metal large
+sword sord cut metal sharp
+arrow A-roh fly sharp
+catapult KA-tu-pult throw toy
+shield sheeld protect
+armour/armor AR-mur protect clothing metal
+
+[building]
+building BIL-ding place
+house hows home
+home hohm home family
+cottage KO-tij home small
+castle KAH-sul war stone old
+palace PA-lis precious large
+tower TOW-ur long stone
+lighthouse LAIT-hows light water
+church church church stone
+chapel CHA-pul church small
+cathedral ku-THEE-drul church large
+school skool school learn
+college KO-lij school learn
+library LAI-bru-ree writing learn
+museum myoo-ZEE-um show keep old
+hospital HOS-pi-tul medicine
+hotel hoh-TEL travel sleep
+station STAY-shun travel
+factory FAK-tu-ree work make machine
+mill mil work make cloth
+shop/store shop shop money
+bank bangk money keep
+pub pub drink
+prison PRI-zun law
+theatre/theater THEE-u-tur theatre show
+cinema SI-ni-mu show look
+greenhouse GREEN-hows garden glass
+shed shed garden wood
+tent tent cloth rope sleep
+canopy KA-nu-pee cloth cover ceiling
+bridge brij water stone
+door dor home wood
+window WIN-doh window glass
+wall wawl wall
+ceiling SEE-ling ceiling room
+roof roof ceiling cover
+floor flor foot room
+stairs stairz foot home
+balcony BAL-ku-nee theatre window
+room room room
+hall hawl room home
+ballroom BAWL-room room party
+kitchen KI-chin room kitchen
+attic A-tik room keep
+cellar SE-lur room keep cold
+workshop WURK-shop room work make
+
+[place]
+place plays
+town town building
+city SI-tee building large
+village VI-lij building small
+metropolis mu-TRO-pu-lis building large
+street street travel building
+road rohd travel long
+market MAR-kit shop
+fair fair fair party
+circus SUR-kus fair show
+carousel KA-ru-sel fair turn animal
+grave grayv death
+cemetery SE-mi-tree death church
+italy/italian I-tu-lee italy travel
+venice VE-nis italy water travel
+rome rohm italy church old
+japan ju-PAN asia travel
+asia AY-zhu asia large
+
+[music]
+music MYOO-zik sound art
+song song mouth sound
+tune tyoon sound
+melody ME-lu-dee sound
+anthem AN-thum mouth church
+hymn him mouth church
+opera O-pu-ru theatre italy
+orchestra OR-ki-stru theatre large
+choir KWAI-ur mouth church
+band band party
+rhythm RI-dhum rhythm time
+beat beet rhythm sound
+tempo TEM-poh rhythm time measure
+waltz wawlts rhythm turn
+dance dahns rhythm move party
+chord kord sound keyboard
+note noht sound writing
+baton BA-ton rhythm lead wood
+
+[music tool sound]
+piano pee-A-noh keyboard wood large
+keyboard KEE-bord keyboard
+organ OR-gun keyboard church blow
+accordion u-KOR-dee-un keyboard fold air
+violin/fiddle vai-u-LIN string wood
+cello CHE-loh string wood large
+guitar gi-TAR string wood
+mandolin man-du-LIN string italy
+banjo BAN-joh string round
+harp harp string large
+flute floot blow long
+clarinet kla-ri-NET blow wood
+trumpet TRUM-pit blow metal
+trombone trom-BOHN blow metal long
+saxophone SAK-su-fohn blow metal
+harmonica har-MO-ni-ku blow mouth small
+whistle WI-sul blow small
+drum drum rhythm round hollow
+tambourine tam-bu-REEN rhythm hand round
+cymbal SIM-bul rhythm metal round
+triangle TRAI-ang-gul rhythm metal
+xylophone ZAI-lu-fohn rhythm wood
+bell bel church swing metal hollow
+
+[theatre]
+stage stayj place show
+play play game pretend
+pantomime PAN-tu-maim show funny
+ballet BA-lay music move
+scenery SEE-nu-ree art pretend
+prop prop pretend tool
+magic MA-jik pretend show
+trick trik pretend
+joke johk speak funny
+applause u-PLAWZ hand sound
+
+[ornament]
+confetti/confeti kun-FE-tee wedding party throw fall colour paper small
+streamer STREE-mur party throw colour paper long
+glitter GLI-tur party light small
+tinsel TIN-sul party light hang
+bunting BUN-ting party hang colour cloth
+garland GAR-lund party hang flower
+firework FAI-ur-wurk party sky light colour
+decoration de-ku-RAY-shun party
+ornament OR-nu-munt home
+horseshoe HORS-shoo wedding animal metal
+banner BA-nur cloth hang show
+flag flag cloth fly colour
+mobile MOH-bail ceiling hang turn
+mosaic moh-ZAY-ik art pattern colour glass
+fountain FOWN-tin water garden stone
+
+[art]
+art art make
+picture PIK-chur look wall hang
+painting PAYN-ting look colour wall
+portrait POR-trit look person wall
+photograph/photo FOH-tu-grahf look memory paper
+film film look show
+
+[document writing paper]
+book buuk learn
+letter LE-tur give
+card kard game give
+diary DAI-u-ree memory time
+calendar KA-lin-dur time wall
+almanac AWL-mu-nak weather predict
+horoscope HO-ru-skohp sky predict
+newspaper NYOOZ-pay-pur learn fold
+map map travel land
+ticket TI-kit travel theatre small
+label LAY-bul clothing small
+invitation in-vi-TAY-shun wedding party
+contract KON-trakt law work
+indenture in-DEN-chur law work learn
+will wil law death give
+album AL-bum memory family keep
+
+[game]
+game gaym
+sport sport sport
+football FUUT-bawl sport foot
+cricket KRI-kit sport throw
+tennis TE-nis sport swing
+chess ches figure wood
+dice dais throw number
