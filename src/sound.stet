@@ -119,13 +119,13 @@ fn Sound.ending(self) -> [Phoneme] {
   @phonemes[last_vowel..]
 }
 
-// Returns 0 for words with nothing in common, up to 100 for words that sound the same. Most of it
+// Returns 0 for words with nothing in common, up to 100 for words that sound the same. Half of it
 // is for the sounds in order. The rest is for what people recall best of a word that they've lost.
 pub fn closeness(a: Sound, b: Sound) -> Int {
   greatest_distance = whole_change * max(a.phonemes.size, b.phonemes.size)
-  in_order = 70 * (greatest_distance - distance(a.phonemes, b.phonemes)) / greatest_distance
-  outline = [a.echoes(b, :opening), a.echoes(b, :ending), a.rhythm() == b.rhythm()]
-  in_order + 10 * outline.count(is_shared => is_shared)
+  in_order = 50 * (greatest_distance - distance(a.phonemes, b.phonemes)) / greatest_distance
+  in_rhythm = if a.rhythm() == b.rhythm() { 10 } else { 0 }
+  in_order + in_rhythm + 10 * Echo.all.count(echo => a.echoes(b, echo))
 }
 
 // What it costs to add, drop or replace a sound. One of the same family is a little cheaper.

@@ -72,6 +72,11 @@ test "closeness across the whole vocabulary agrees with common sense" {
   expect is_nearer(:meaning, "parachute", "umbrella", "parakeet")
   expect is_nearer(:meaning, "apprentice", "trainee", "student")
   expect is_nearer(:meaning, "apprentice", "student", "uncle")
+  expect is_nearer(:meaning, "apprentice", "student", "lawyer")
+  expect is_nearer(:meaning, "kaleidoscope", "telescope", "yoyo")
+  expect is_nearer(:meaning, "chrysanthemum", "marigold", "wreath")
+  expect is_nearer(:meaning, "chandelier", "candelabra", "bulb")
+  expect is_nearer(:meaning, "gondola", "canal", "scooter")
   expect is_nearer(:meaning, "ventriloquist", "puppeteer", "dancer")
   expect is_nearer(:meaning, "chandelier", "candelabra", "torch")
   expect is_nearer(:meaning, "metronome", "pendulum", "trumpet")
@@ -86,6 +91,7 @@ test "closeness across the whole vocabulary agrees with common sense" {
   expect is_nearer(:sound, "barometer", "thermometer", "butter")
   expect is_nearer(:sound, "parachute", "parakeet", "umbrella")
   expect is_nearer(:sound, "confetti", "spaghetti", "coffin")
+  expect is_nearer(:sound, "confetti", "spaghetti", "canary")
   expect is_nearer(:sound, "kaleidoscope", "microscope", "kettle")
   expect is_nearer(:sound, "heirloom", "airline", "helmet")
 }

@@ -53,7 +53,7 @@ ladder LA-dur wall long wood
 hook huuk hang metal sharp
 peg peg hang fasten wood
 key kee turn metal small home
-lock lok fasten protect metal
+lock lok fasten protect metal home
 chain chayn fasten rope metal
 rope rohp rope fasten long
 cord kord rope string
@@ -161,7 +161,7 @@ lamp lamp home glass
 lampshade LAMP-shayd home cover ceiling
 lantern LAN-turn carry hang glass
 sconce skons wall ornament
-bulb bulb glass round ceiling
+bulb bulb glass round small
 torch torch carry hand
 spotlight SPOT-lait theatre show
 footlights FUUT-laits theatre foot
@@ -186,7 +186,7 @@ alarm u-LARM sound protect time
 
 [toy]
 toy toy game young
-kaleidoscope/kaleidascope ku-LAI-du-skohp look eye turn colour pattern glass hollow
+kaleidoscope/kaleidascope ku-LAI-du-skohp tool look eye turn colour pattern glass long hollow
 zoetrope ZOH-ee-trohp look turn move
 ball bawl game throw round
 marble MAR-bul game glass round small

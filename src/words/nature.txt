@@ -44,6 +44,8 @@ thistle THI-sul sharp
 petal PE-tul small soft
 blossom BLO-sum tree spring
 bloom bloom spring
+
+[flower ornament]
 bouquet boo-KAY wedding give throw
 wreath reeth death round
 

@@ -42,8 +42,8 @@ descendant di-SEN-dunt young
 heir air give death law
 
 [person learn]
-apprentice/aprentice u-PREN-tis work help law make young
-trainee tray-NEE work young
+apprentice/aprentice u-PREN-tis work school help make young
+trainee tray-NEE work help young
 intern IN-turn work help medicine
 novice NO-vis church young
 beginner bi-GI-nur young

@@ -57,7 +57,7 @@ train trayn travel machine long
 lorry/truck LO-ree carry large
 van van carry
 bicycle/bike BAI-si-kul travel turn foot
-scooter SKOO-tur travel italy
+scooter SKOO-tur machine italy small
 carriage KA-rij travel animal old
 cart kart carry farm wood
 pram pram push young
