@@ -71,7 +71,7 @@ fn parse(text: Str) -> List<Word> {
       spelling: spellings[0],
       other_spellings: spellings[1..].map(other => "{other}"),
       sound: sound.parse(respelling),
-      meaning: meaning.of(heading + fields[2..]),
+      meaning: meaning.of(copy heading + fields[2..]),
     })
   }
 

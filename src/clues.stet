@@ -1,0 +1,99 @@
+// What she can remember about a lost word, and which guesses bring it back.
+import ./sound { Echo, Rhythm }
+import ./vocabulary { Channel, Word }
+
+// Something that she knows about the thing itself. Any word with this sense can remind her of it.
+pub data Recollection { sense: Text, text: Text }
+
+// `wrong_word` is one that she keeps reaching for instead.
+pub data LostWord { word: Word, wrong_word: Word, recollections: List<Recollection> }
+  where not word.spelling.is_empty()
+    and wrong_word.spelling != word.spelling
+    and recollections.all(recollection => word.meaning.has(recollection.sense))
+
+pub type Clue =
+  | recollection(Recollection)
+  | rhythm(Rhythm)
+  | echo(Echo, Word)
+  | wrong_word(Word)
+  | letter_count(Int)
+  | first_letters(Text)
+
+// Also rules out the clues that would say the word itself.
+pub spec fn is_true(clue: Clue, word: Word) -> Bool {
+  match clue {
+    :recollection(recollection) => word.meaning.has(recollection.sense)
+    :rhythm(rhythm) => rhythm == word.sound.rhythm()
+    :echo(echo, other) => word.sound.echoes(other.sound, echo) and other.spelling != word.spelling
+    :wrong_word(other) => other.spelling != word.spelling
+    :letter_count(count) => count == word.spelling.size
+    :first_letters(letters) =>
+      word.spelling.starts_with(letters) and letters.size < word.spelling.size
+  }
+}
+
+// Two words that are less alike than this may share a sound, but she doesn't notice.
+const faintest_echo = 28
+
+// Returns a clue that the guess reminds her of, and that would be news.
+pub fn LostWord.stirred_by(self, guess: Word, channel: Channel, known: [Clue]) -> Clue? {
+  require guess.spelling != @word.spelling
+  claim if result is some(clue) { is_true(clue, @word) and not known.has(clue) }
+
+  match channel {
+    :meaning => for recollection in @recollections {
+      clue = Clue.recollection(recollection)
+      if guess.meaning.has(recollection.sense) and not known.has(clue) { return clue }
+    }
+    :sound => if @word.closeness(guess, :sound) >= faintest_echo {
+      for echo in Echo.all {
+        if @word.sound.echoes(guess.sound, echo) and not known.any(clue => clue.tells(echo)) {
+          return :echo(echo, guess)
+        }
+      }
+
+      rhythm = Clue.rhythm(@word.sound.rhythm())
+      if guess.sound.rhythm() == @word.sound.rhythm() and not known.has(rhythm) { return rhythm }
+    }
+  }
+
+  none
+}
+
+// Whether someone who has this clue would learn nothing from that echo.
+fn Clue.tells(self, echo: Echo) -> Bool {
+  match self {
+    :echo(told, _) => told == echo or (told == :rhyme and echo != :opening)
+    :first_letters(_) => echo == :opening
+    :recollection(_) | :rhythm(_) | :wrong_word(_) | :letter_count(_) => false
+  }
+}
+
+// Returns the next clue to come back by itself, when she stops trying.
+pub fn LostWord.surfacing(self, known: [Clue]) -> Clue? {
+  claim if result is some(clue) { is_true(clue, @word) and not known.has(clue) }
+  claim if result is none { known.has(:first_letters(@all_but_last_letter())) }
+
+  outline: List<Clue> = [:rhythm(@word.sound.rhythm()), :wrong_word(@wrong_word)]
+  for clue in outline {
+    if not known.has(clue) { return clue }
+  }
+
+  for recollection in @recollections {
+    if not known.has(:recollection(recollection)) { return :recollection(recollection) }
+  }
+
+  letter_count = Clue.letter_count(@word.spelling.size)
+  if not known.has(letter_count) { return letter_count }
+  for count in 1..@word.spelling.size - 1 {
+    letters = Clue.first_letters(@word.spelling.first_bytes(count))
+    if not known.has(letters) { return letters }
+  }
+
+  last_clue = Clue.first_letters(@all_but_last_letter())
+  if known.has(last_clue) { none } else { last_clue }
+}
+
+pub fn LostWord.all_but_last_letter(self) -> Str {
+  @word.spelling.first_bytes(@word.spelling.size - 1)
+}
