@@ -1,4 +1,5 @@
 // What she can remember about a lost word, and which guesses bring it back.
+import ./comparing
 import ./sound { Echo, Rhythm }
 import ./vocabulary { Channel, Word }
 
@@ -32,10 +33,8 @@ pub spec fn is_true(clue: Clue, word: Word) -> Bool {
   }
 }
 
-// Two words that are less alike than this may share a sound, but she doesn't notice.
-const faintest_echo = 28
-
-// Returns a clue that the guess reminds her of, and that would be news.
+// Returns a clue that the guess reminds her of, and that would be news. A guess that's cold in
+// sound may share a vowel or an ending, but she doesn't notice.
 pub fn LostWord.stirred_by(self, guess: Word, channel: Channel, known: [Clue]) -> Clue? {
   require guess.spelling != @word.spelling
   claim if result is some(clue) { is_true(clue, @word) and not known.has(clue) }
@@ -45,7 +44,7 @@ pub fn LostWord.stirred_by(self, guess: Word, channel: Channel, known: [Clue]) -
       clue = Clue.recollection(recollection)
       if guess.meaning.has(recollection.sense) and not known.has(clue) { return clue }
     }
-    :sound => if @word.closeness(guess, :sound) >= faintest_echo {
+    :sound => if comparing.warmth(@word, guess, :sound) != :cold {
       for echo in Echo.all {
         if @word.sound.echoes(guess.sound, echo) and not known.any(clue => clue.tells(echo)) {
           return :echo(echo, guess)

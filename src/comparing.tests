@@ -1,0 +1,35 @@
+import ./samples { word }
+
+fn verdicts(guess: Str, earlier: [Str]) -> List<Text> {
+  with_the_best(word("thimble"), word(guess), earlier.map(spelling => word(spelling)))
+    .map(it_is => "{it_is.channel.name}: {it_is.verdict.name} {it_is.rival.spelling}")
+}
+
+test "a guess is set against the best so far, in meaning and in sound" {
+  expect verdicts("needle", ["cow", "glove", "nimble"])
+    == ["meaning: nearer glove", "sound: farther nimble"]
+  expect verdicts("glove", ["cow", "needle"]) == ["meaning: farther needle"]
+  expect verdicts("symbol", ["cymbal"]) == ["sound: level cymbal"]
+}
+
+test "there's nothing to say of a first guess, or a cold one" {
+  expect verdicts("needle", []) == []
+  expect verdicts("needle", ["needle"]) == []
+  expect verdicts("cow", ["needle"]) == []
+}
+
+test "the ranking leaves out cold guesses, and has the nearest first" {
+  guesses = ["glove", "cow", "nimble", "needle"].map(spelling => word(spelling))
+  expect ranked(word("thimble"), guesses, :meaning) == [word("needle"), word("glove")]
+  expect ranked(word("thimble"), guesses, :sound) == [word("nimble"), word("needle")]
+}
+
+test "she never contradicts herself" (picks: [u16; 4], channel: Channel) {
+  chosen = picks.map(pick => vocabulary.words[Int(pick) % vocabulary.words.size])
+  [target, a, b, c] = chosen else panic("four words")
+  a_to_b = compare(target, a, b, channel).verdict
+  expect (a_to_b == :nearer) == (compare(target, b, a, channel).verdict == :farther)
+  if a_to_b == :nearer and compare(target, b, c, channel).verdict == :nearer {
+    expect compare(target, a, c, channel).verdict == :nearer
+  }
+}
