@@ -112,6 +112,7 @@ herring HE-ring fish water food small
 salmon SA-mun fish water food red
 shark shark fish water sharp
 insect IN-sekt insect small
+beetle BEE-tul insect black small
 bee bee insect fly flower
 moth moth insect fly wool
 butterfly BU-tur-flai insect fly colour
