@@ -10,6 +10,7 @@ pub data Recollection { sense: Text, text: Text }
 pub data LostWord { word: Word, wrong_word: Word, recollections: List<Recollection> }
   where not word.spelling.is_empty()
     and wrong_word.spelling != word.spelling
+    and not recollections.is_empty()
     and recollections.all(recollection => word.meaning.has(recollection.sense))
 
 pub type Clue =

@@ -1,0 +1,136 @@
+// The hunt for one lost word: what she remembers so far, and what's in her way.
+import ./clues { Clue, LostWord }
+import ./comparing { Comparison }
+import ./drifting { Drift }
+import ./vocabulary { Channel, Word }
+
+// A guess that has got stuck. No clue can come through its channel.
+pub data Distraction { word: Word, channel: Channel }
+
+pub type Search {
+  pub readonly lost: LostWord,
+  pub readonly clues: List<Clue>,
+  held_back: List<Clue> = [],  // These were stirred behind a distraction.
+  pub readonly guesses: List<Word> = [],
+  pub readonly distractions: List<Distraction> = [],
+  pub readonly subject_changes: Size = 0,
+}
+  claim every clue in @clues { clues.is_true(clue, @lost.word) }
+  claim every clue in @held_back { clues.is_true(clue, @lost.word) }
+  claim every method { @lost == old @lost }
+  claim every method {
+    every clue in old @clues { @clues.has(clue) }
+  }
+
+// What she has of the word before anyone has guessed. Its use is her first recollection.
+pub type Offer = use | rhythm | wrong_word
+
+pub fn Search.new(lost: LostWord, offer: Offer) -> Search {
+  claim result.lost == lost
+
+  first_clue: Clue = match offer {
+    :use => :recollection(lost.recollections[0])
+    :rhythm => :rhythm(lost.word.sound.rhythm())
+    :wrong_word => :wrong_word(lost.wrong_word)
+  }
+
+  Search { lost, clues: [first_clue] }
+}
+
+pub type Effect =
+  | released(Clue)
+  | lodged(Distraction)
+  | blocked(by: Distraction)  // The guess was of some use, or near, but something's in its way.
+  | drifted(Drift)
+  | repeated
+
+pub data Reaction { effect: Effect, comparisons: List<Comparison> }
+
+// Takes a guess that isn't the word.
+pub fn Search.consider(edit self, guess: Word) -> Reaction {
+  require guess.spelling != @lost.word.spelling
+  claim if result.effect is :released(clue) { clues.is_true(clue, @lost.word) }
+  claim every comparison in result.comparisons { comparing.is_fair(comparison, @lost.word) }
+  claim if result.effect is :drifted(drift) and drift.lead is some(lead) {
+    comparing.is_fair(lead, @lost.word)
+  }
+
+  claim every distraction in old @distractions { @distractions.has(distraction) }
+
+  effect = @effect_of(guess)
+  comparisons = comparing.with_the_best(@lost.word, guess, @guesses)
+  @guesses.push_unique(guess)
+  match effect {
+    :released(clue) => @clues.push(clue)
+    :lodged(distraction) => @distractions.push(distraction)
+    :blocked(distraction) => if @stirred(guess, distraction.channel) is some(clue) {
+      @held_back.push(clue)
+    }
+    :drifted(_) | :repeated => {}
+  }
+
+  Reaction { effect, comparisons }
+}
+
+// A guess with something new in it jogs her memory. A near one with nothing new gets stuck.
+fn Search.effect_of(self, guess: Word) -> Effect {
+  require guess.spelling != @lost.word.spelling
+
+  if @guesses.has(guess) { return :repeated }
+  if guess == @lost.wrong_word and @clues.has(:wrong_word(guess)) { return @lodging(guess, :sound) }
+
+  channels = @channels_nearest_first(guess)
+  for channel in channels {
+    if @distraction_in(channel) is none and @stirred(guess, channel) is some(clue) {
+      return :released(clue)
+    }
+  }
+
+  for channel in channels {
+    is_near = comparing.warmth(@lost.word, guess, channel) == :near
+    if is_near or @stirred(guess, channel) is not none { return @lodging(guess, channel) }
+  }
+
+  open_channels = Channel.all.filter(channel => @distraction_in(channel) is none)
+  :drifted(drifting.from(guess, @lost.word, @guesses, open_channels))
+}
+
+fn Search.channels_nearest_first(self, guess: Word) -> [Channel; 2] {
+  sounds_nearer = @lost.word.closeness(guess, :sound) > @lost.word.closeness(guess, :meaning)
+  if sounds_nearer { [:sound, :meaning] } else { [:meaning, :sound] }
+}
+
+fn Search.stirred(self, guess: Word, channel: Channel) -> Clue? {
+  require guess.spelling != @lost.word.spelling
+
+  @lost.stirred_by(guess, channel, @clues + @held_back)
+}
+
+// There's only room for one distraction in each channel.
+fn Search.lodging(self, guess: Word, channel: Channel) -> Effect {
+  if @distraction_in(channel) is some(distraction) { return :blocked(distraction) }
+  :lodged(Distraction { word: guess, channel })
+}
+
+fn Search.distraction_in(self, channel: Channel) -> read Distraction? {
+  @distractions.first_where(distraction => distraction.channel == channel)
+}
+
+// Clears her head, and returns the clues that were held back, or else one that surfaces by itself.
+pub fn Search.change_subject(edit self) -> List<Clue> {
+  claim @distractions.is_empty()
+  claim every clue in result {
+    clues.is_true(clue, @lost.word) and not (old @clues).has(clue)
+  }
+
+  claim @clues == old @clues + result
+  claim not result.is_empty() or @clues.has(:first_letters(@lost.all_but_last_letter()))
+
+  var returned = @held_back.filter(clue => not @clues.has(clue))
+  if returned.is_empty() and @lost.surfacing(@clues) is some(clue) { returned.push(clue) }
+  @clues.extend(returned)
+  @held_back.clear()
+  @distractions.clear()
+  @subject_changes += 1
+  returned
+}

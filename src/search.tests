@@ -1,0 +1,79 @@
+import ./samples { protect, sewing, thimble, word }
+import ./sound { Rhythm }
+
+fn Search.try_word(edit self, spelling: Str) -> Effect { @consider(word(spelling)).effect }
+
+fn stuck(spelling: Str, channel: Channel) -> Distraction {
+  Distraction { word: word(spelling), channel }
+}
+
+const two_beats = Clue.rhythm(Rhythm { syllables: 2, stress: 0 })
+
+test "she begins with its use, its rhythm or a wrong word" {
+  expect Search(thimble(), :use).clues == [:recollection(sewing)]
+  expect Search(thimble(), :rhythm).clues == [two_beats]
+  expect Search(thimble(), :wrong_word).clues == [:wrong_word(word("cymbal"))]
+}
+
+test "a near guess releases a clue, and the next from the same side gets stuck" {
+  var search = Search(thimble(), :rhythm)
+  expect search.try_word("pin") == :released(:recollection(sewing))
+  expect search.try_word("bobbin") == :lodged(stuck("bobbin", :meaning))
+  expect search.try_word("shears") == :blocked(stuck("bobbin", :meaning))
+}
+
+test "a distraction holds back its own channel's clues until the subject changes" {
+  var search = Search(thimble(), :use)
+  expect search.try_word("awl") == :lodged(stuck("awl", :meaning))
+  expect search.try_word("glove") == :blocked(stuck("awl", :meaning))
+  expect search.try_word("nimble") == :released(:echo(:rhyme, word("nimble")))
+  expect not search.clues.has(:recollection(protect))
+
+  expect search.change_subject() == [:recollection(protect)]
+  expect search.distractions == []
+  expect search.try_word("shears") == :lodged(stuck("shears", :meaning))
+}
+
+test "with nothing held back, a change of subject lets one clue surface" {
+  var search = Search(thimble(), :use)
+  expect search.change_subject() == [two_beats]
+  expect search.change_subject() == [:wrong_word(word("cymbal"))]
+  expect search.subject_changes == 2
+}
+
+test "her own wrong word sticks if it's said back to her" {
+  var warned = Search(thimble(), :wrong_word), unwarned = Search(thimble(), :use)
+  expect warned.try_word("cymbal") == :lodged(stuck("cymbal", :sound))
+  expect unwarned.try_word("cymbal") == :released(:echo(:rhyme, word("cymbal")))
+}
+
+test "a far guess only drifts, and a repeated one changes nothing" {
+  var search = Search(thimble(), :rhythm)
+  expect search.try_word("cow") is :drifted(_)
+  _ = search.try_word("pin")
+  before = search
+  expect search.try_word(each("cow", "pin")) == :repeated
+  expect search == before
+}
+
+// Few words, most of them near, so that they often get in each other's way.
+type Guess = needle | pin | awl | glove | helmet | nimble | cymbal | thistle | tumble | bubble | cow
+type Move = guess(Guess) | change_subject
+
+test "a stuck channel gives no clues, and no clue is told twice" (offer: Offer, moves: List<Move>) {
+  var search = Search(thimble(), offer)
+  for move in moves {
+    blocked = search.distractions.map(distraction => distraction.channel)
+    match move {
+      :change_subject => _ = search.change_subject()
+      :guess(guess) => if search.try_word(guess.name) is :released(clue) {
+        expect not blocked.has(if clue is :recollection(_) { :meaning } else { :sound })
+      }
+    }
+
+    for clue in search.clues { expect search.clues.count(other => other == clue) == 1 }
+    for channel in Channel.all {
+      expect search.distractions.count(distraction => distraction.channel == channel) <= 1
+    }
+  }
+}
