@@ -64,6 +64,7 @@ make mayk make
 build bild make building
 work wurk work
 serve surv help work
+help help help
 assist u-SIST help
 learn lurn learn school
 teach teech learn school lead

@@ -1,0 +1,60 @@
+import ./comparing
+import ./sound { Rhythm }
+
+// Counted by ear, and not from the word lists: the syllables, and how many precede the strongest.
+const rhythms: List<(Str, Int, Int)> = [
+  ("thimble", 2, 0),
+  ("barometer", 4, 1),
+  ("parachute", 3, 0),
+  ("apprentice", 3, 1),
+  ("mannequin", 3, 0),
+  ("lapel", 2, 1),
+]
+
+test "the lost words have the rhythms that a dictionary gives" {
+  expect passages.map(passage => (passage.lost.word.spelling[..], passage.lost.word.sound.rhythm()))
+    == rhythms.map(((spelling, syllables, stress)) => (spelling, Rhythm { syllables, stress }))
+}
+
+test "nothing that she tells before a word is found has the word in it" {
+  var told = ""
+  for passage in passages {
+    told.add("{passage.title} {passage.lead_in} ")
+    for recollection in passage.lost.recollections { told.add("{recollection.text} ") }
+    expect not told.lower_ascii().contains(passage.lost.word.spelling)
+    expect passage.sequel.lower_ascii().contains(passage.lost.word.spelling)
+    told.add("{passage.sequel} {passage.secret} ")
+  }
+}
+
+test "no other word of hers is taken for a lost one, or has one inside it" {
+  for passage in passages {
+    lost = passage.lost.word
+    for other in vocabulary.words {
+      if other == lost { continue }
+      expect not other.spelling.contains(lost.spelling)
+      expect not ([other.spelling] + other.other_spellings).any(typed => lost.answers_to(typed))
+    }
+  }
+}
+
+test "her wrong words really do sound like the right ones" {
+  for passage in passages {
+    expect comparing.warmth(passage.lost.word, passage.lost.wrong_word, :sound) == :near
+  }
+}
+
+test "each recollection can be reached by naming its sense" {
+  for passage in passages {
+    for recollection in passage.lost.recollections {
+      expect known_word(recollection.sense).meaning.has(recollection.sense)
+    }
+  }
+}
+
+test "a mistake in a passage is refused" {
+  expect parse("offer: use") fails BadPassage.missing_field("title")
+  expect parse("offer: use\ntitle: a\nlead-in: b\nword: xyzzy") fails BadPassage.unknown_word(
+    "xyzzy"
+  )
+}
