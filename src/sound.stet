@@ -1,4 +1,5 @@
 // How words are pronounced, and how alike two of them sound.
+import ./edits
 
 // Sounds of one family are easily taken for each other.
 type Family = vowel | stop | hiss | hum | glide
@@ -135,18 +136,6 @@ fn replacement_cost(a: Phoneme, b: Phoneme) -> Int {
   if a == b { 0 } else if a.family == b.family { whole_change - 1 } else { whole_change }
 }
 
-// The cost of the cheapest way to turn one run of sounds into the other.
 fn distance(from: [Phoneme], to: [Phoneme]) -> Int {
-  var costs = List.filled_by(to.size + 1, added => added * whole_change)
-  for source in from {
-    var diagonal = costs[0]
-    costs[0] += whole_change
-    for at, goal in to {
-      replaced = diagonal + replacement_cost(source, goal)
-      diagonal = costs[at + 1]
-      costs[at + 1] = min(replaced, min(costs[at], diagonal) + whole_change)
-    }
-  }
-
-  costs[to.size]
+  edits.distance(from, to, whole_change, replacement_cost)
 }

@@ -1,0 +1,88 @@
+// Makes sense of a line that the player typed.
+import unicode
+import ./edits
+import ./vocabulary { Word }
+
+pub type Command = chat | notes | help | quit
+
+pub type Heard =
+  | the_word
+  | guess(Word)
+  | misspelling  // of the lost word
+  | unknown_word
+  | several_words
+  | command(Command)
+  | unknown_command
+  | nothing
+
+// Whether the line has the word anywhere in it, even split up, as in "is it a para-chute?".
+pub fn names(line: Str, target: Word) -> Bool {
+  claim if line == target.spelling { result }
+
+  typed = words_in(line)
+  target.answers_to(line)
+    or typed.any(word => target.answers_to(word))
+    or target.answers_to(typed.join(""))
+    or target.answers_to(without_padding(typed).join(""))
+}
+
+// She listens for the word first, so that nothing else on the line can hide it.
+pub fn interpret(line: Str, target: Word) -> Heard {
+  claim (result is :the_word) == names(line, target)
+  claim if result is :guess(guess) { guess.spelling != target.spelling }
+
+  if names(line, target) { return :the_word }
+
+  typed = words_in(line)
+  if command_in(line.trim(), typed.join(" ")) is some(command) { return :command(command) }
+  if line.trim().starts_with("/") { return :unknown_command }
+
+  offered = without_padding(typed)
+  if offered.is_empty() { return :nothing }
+
+  joined = offered.join("")
+  if vocabulary.find(joined) is some(word) {
+    if word.spelling == target.spelling { panic("a word answers to whatever finds it") }
+    return :guess(word)
+  }
+
+  if offered.any(word => is_misspelling(word, target.spelling)) { return :misspelling }
+  if offered.size > 1 { :several_words } else { :unknown_word }
+}
+
+fn command_in(line: Str, words: Str) -> Command? {
+  if line.starts_with("/") { return Command.from_name(words) }
+  if line == "?" { return :help }
+  match words {
+    "chat" | "hint" | "change the subject" | "change subject" => :chat
+    "help" => :help
+    "quit" | "exit" | "goodbye" => :quit
+    else => none
+  }
+}
+
+// Returns the runs of letters, in lower case and without their accents.
+fn words_in(line: Str) -> List<Text> {
+  var plain = ""
+  for letter in unicode.nfkd(line).lower_ascii().chars {
+    is_accent = letter is '\u{300}'..='\u{36f}'
+    if letter is 'a'..='z' { plain.push_char(letter) } else if not is_accent { plain.push(' ') }
+  }
+
+  plain.words().map(word => "{word}")
+}
+
+const padding = "a an the is it was s her his your you do mean how what about maybe perhaps"
+
+// Leaves "needle" of "was it a needle".
+fn without_padding(words: [Text]) -> List<Text> {
+  words.filter(word => not padding.words().has(word))
+}
+
+// Allows one wrong letter for every four in the word.
+fn is_misspelling(typed: Str, spelling: Str) -> Bool {
+  allowed = spelling.size / 4
+  (typed.size - spelling.size).abs() <= allowed
+    and edits.distance(typed.bytes, spelling.bytes, 1, (a, b) => if a == b { 0 } else { 1 })
+      <= allowed
+}

@@ -1,0 +1,59 @@
+import ./samples { word }
+
+fn heard(line: Str) -> Heard { interpret(line, word("thimble")) }
+
+test "she knows the word however it's dressed" {
+  line = each(
+    "thimble",
+    "  THIMBLE! ",
+    "Thimbles",
+    "thimbel",
+    "is it a thimble?",
+    "needle or thimble",
+    "a thim-ble",
+    "t h i m b l e",
+    "\"thimble's\"",
+    "thímble",
+    "ｔｈｉｍｂｌｅ",
+    "/quit thimble",
+  )
+  expect heard(line) == :the_word
+}
+
+test "she knows the word in the middle of anything" (before: Text, after: Text) {
+  expect heard("{before} thimble {after}") == :the_word
+}
+
+test "she knows a word that's split where a piece looks like padding" {
+  expect interpret("cat a ract", word("cataract")) == :the_word
+  expect interpret("a p p r e n t i c e", word("apprentice")) == :the_word
+}
+
+test "a guess may be padded, or written as two words" {
+  expect heard(each("needle", "Needles?", "was it a needle", "it's her needle"))
+    == :guess(word("needle"))
+  expect heard(each("pin cushion", "a pin-cushion")) == :guess(word("pincushion"))
+}
+
+test "what isn't a guess" {
+  expect heard(each("thimbl", "thymble", "a silver thimple")) == :misspelling
+  expect heard(each("xyzzy", "thimblerigger", "thim")) == :unknown_word
+  expect heard("needle and thread") == :several_words
+  expect heard(each("", "  ", "123", "is it a", "針")) == :nothing
+}
+
+test "commands" {
+  expect heard(each("/chat", " /CHAT ", "Change the subject.", "hint")) == :command(:chat)
+  expect heard("/notes") == :command(:notes)
+  expect heard(each("/help", "help", "?")) == :command(:help)
+  expect heard(each("/quit", "quit", "exit")) == :command(:quit)
+  expect heard(each("/", "/needle")) == :unknown_command
+}
+
+test "every other word of hers can be guessed, apart from a bare help" {
+  for other in vocabulary.words {
+    if other.spelling == "thimble" { continue }
+    expect heard("a {other.spelling}") == :guess(other)
+    if other.spelling != "help" { expect heard(other.spelling) == :guess(other) }
+  }
+}
