@@ -40,7 +40,8 @@ pub fn Search.new(lost: LostWord, offer: Offer) -> Search {
 pub type Effect =
   | released(Clue)
   | lodged(Distraction)
-  | blocked(by: Distraction)  // The guess was of some use, or near, but something's in its way.
+  | held_back(Clue, by: Distraction)
+  | crowded_out(by: Distraction)  // It would have lodged, but another word got there first.
   | drifted(Drift)
   | repeated
 
@@ -63,10 +64,8 @@ pub fn Search.consider(edit self, guess: Word) -> Reaction {
   match effect {
     :released(clue) => @clues.push(clue)
     :lodged(distraction) => @distractions.push(distraction)
-    :blocked(distraction) => if @stirred(guess, distraction.channel) is some(clue) {
-      @held_back.push(clue)
-    }
-    :drifted(_) | :repeated => {}
+    :held_back(clue, _) => @held_back.push(clue)
+    :crowded_out(_) | :drifted(_) | :repeated => {}
   }
 
   Reaction { effect, comparisons }
@@ -87,8 +86,13 @@ fn Search.effect_of(self, guess: Word) -> Effect {
   }
 
   for channel in channels {
-    is_near = comparing.warmth(@lost.word, guess, channel) == :near
-    if is_near or @stirred(guess, channel) is not none { return @lodging(guess, channel) }
+    if @distraction_in(channel) is some(distraction) and @stirred(guess, channel) is some(clue) {
+      return :held_back(clue, distraction)
+    }
+  }
+
+  for channel in channels {
+    if comparing.warmth(@lost.word, guess, channel) == :near { return @lodging(guess, channel) }
   }
 
   open_channels = Channel.all.filter(channel => @distraction_in(channel) is none)
@@ -108,7 +112,7 @@ fn Search.stirred(self, guess: Word, channel: Channel) -> Clue? {
 
 // There's only room for one distraction in each channel.
 fn Search.lodging(self, guess: Word, channel: Channel) -> Effect {
-  if @distraction_in(channel) is some(distraction) { return :blocked(distraction) }
+  if @distraction_in(channel) is some(distraction) { return :crowded_out(distraction) }
   :lodged(Distraction { word: guess, channel })
 }
 

@@ -19,13 +19,13 @@ test "a near guess releases a clue, and the next from the same side gets stuck" 
   var search = Search(thimble(), :rhythm)
   expect search.try_word("pin") == :released(:recollection(sewing))
   expect search.try_word("bobbin") == :lodged(stuck("bobbin", :meaning))
-  expect search.try_word("shears") == :blocked(stuck("bobbin", :meaning))
+  expect search.try_word("shears") == :crowded_out(stuck("bobbin", :meaning))
 }
 
 test "a distraction holds back its own channel's clues until the subject changes" {
   var search = Search(thimble(), :use)
   expect search.try_word("awl") == :lodged(stuck("awl", :meaning))
-  expect search.try_word("glove") == :blocked(stuck("awl", :meaning))
+  expect search.try_word("glove") == :held_back(:recollection(protect), stuck("awl", :meaning))
   expect search.try_word("nimble") == :released(:echo(:rhyme, word("nimble")))
   expect not search.clues.has(:recollection(protect))
 
