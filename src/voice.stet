@@ -1,0 +1,110 @@
+// Puts her clues and reactions into words. Nothing here is given the lost word.
+import ./clues { Clue }
+import ./comparing { Comparison }
+import ./drifting { Drift }
+import ./script { Line }
+import ./search { Distraction, Reaction }
+import ./sound { Rhythm }
+import ./vocabulary { Word }
+
+pub fn quoted(word: Word) -> Text { word.spelling.upper_ascii() }
+
+// She takes her phrases in turn, so that she doesn't say the same thing twice running.
+pub fn in_turn(turn: Size, phrases: [Text]) -> Text { phrases[turn % phrases.size] }
+
+pub fn clue(told: Clue) -> Text {
+  match told {
+    :recollection(recollection) => recollection.text
+    :rhythm(rhythm) => "It's {rhythm.syllables} syllables, I'm sure of that: {tapped_out(rhythm)}."
+    :echo(:rhyme, word) => "It rhymes with {quoted(word)}, I'd swear to it."
+    :echo(:opening, word) => "It starts with the same sound as {quoted(word)}, I'm certain."
+    :echo(:ending, word) => "It ends on the same sound as {quoted(word)}, I'm certain."
+    :echo(:vowel, word) => "Its strongest vowel is the same as in {quoted(word)}, I'm sure."
+    :wrong_word(word) =>
+      "I keep wanting to say {quoted(word)}. It isn't that, but it sounds like it."
+    :letter_count(count) => "I can see it written down: {count} letters."
+    :first_letters(letters) => "It begins {spelled_out(letters)}, I know it does."
+  }
+}
+
+fn tapped_out(rhythm: Rhythm) -> Text {
+  List.filled_by(rhythm.syllables, at => if at == rhythm.stress { "DUM" } else { "da" }).join("-")
+}
+
+fn spelled_out(letters: Str) -> Text {
+  letters.upper_ascii().char_list().map(letter => "{letter}").join("-")
+}
+
+fn comparison(made: Comparison) -> Text {
+  (guess, rival, channel) = (quoted(made.guess), quoted(made.rival), made.channel.name)
+  match made.verdict {
+    :nearer => "{guess} is nearer in {channel} than {rival}."
+    :level => "In {channel}, there's little to choose between {guess} and {rival}."
+    :farther => "{guess} isn't as near in {channel} as {rival}."
+  }
+}
+
+pub fn reaction(guess: Word, reacted: Reaction, stuck: [Distraction], turn: Size) -> List<Line> {
+  said = quoted(guess)
+  response = match reacted.effect {
+    :released(released) => "{said}... {in_turn(turn, jogged)} {clue(released)}"
+    :lodged(distraction) => "{said}. {said}, {said}. {in_turn(turn, lodged(distraction))}"
+    :held_back(_, by) =>
+      "{said}... oh, there's something behind that, but I can't get past {quoted(by.word)}."
+    :crowded_out(by) =>
+      "{said}... it's thereabouts, but it only brings me back to {quoted(by.word)}."
+    :drifted(drift) => drifted(guess, drift, stuck, turn)
+    :repeated => "We've had {said}, love."
+  }
+
+  var lines: List<Line> = [:speech(response)]
+  if not reacted.comparisons.is_empty() {
+    lines.push(:speech(reacted.comparisons.map(made => comparison(made)).join(" ")))
+  }
+
+  if reacted.effect is :lodged(distraction) { lines.push(:note(stuck_note(distraction))) }
+  lines
+}
+
+const jogged: List<Text> = [
+  "no, but wait.",
+  "no. Oh, but that's shaken something loose.",
+  "not that. Hold on, though.",
+  "no, but you've reminded me.",
+  "ooh. No. But here's a thing.",
+]
+
+fn lodged(distraction: Distraction) -> List<Text> {
+  match distraction.channel {
+    :meaning => [
+      "It's not that, but it's so nearly that I can't see round it.",
+      "No. Oh, now that's gone and sat in the other one's chair.",
+      "That's next door to it, and now I keep knocking at the wrong house.",
+    ]
+    :sound => [
+      "Oh, I wish you hadn't. Now it's all I can hear.",
+      "No, and now that's going round and round like a jingle.",
+    ]
+  }
+}
+
+pub fn stuck_note(distraction: Distraction) -> Text {
+  "{quoted(distraction.word)} is stuck. Guesses bring no clues to the {distraction.channel.name} until you /chat."
+}
+
+fn drifted(guess: Word, drift: Drift, stuck: [Distraction], turn: Size) -> Text {
+  trail = ([guess] + drift.stirred).map(word => quoted(word)).join("... ")
+  if drift.lead is some(lead) {
+    return "{trail}... now, there's a thought. {comparison(lead)}"
+  }
+
+  if stuck.is_empty() { return "{trail}... {in_turn(turn, fruitless)}" }
+  "{trail}... and round we come to {stuck.map(each => quoted(each.word)).join(" and ")} again."
+}
+
+const fruitless: List<Text> = [
+  "no, nothing's coming.",
+  "no, I'm just wandering now.",
+  "no, that's the wrong drawer.",
+  "no, that thread's come away in my hand.",
+]

@@ -1,0 +1,43 @@
+import ./samples { protect, word }
+import ./search { Effect }
+
+test "each clue says just what it holds" {
+  expect clue(:recollection(protect)) == "It kept her from harm."
+  expect clue(:rhythm(Rhythm { syllables: 4, stress: 1 }))
+    == "It's 4 syllables, I'm sure of that: da-DUM-da-da."
+  expect clue(:echo(:rhyme, word("bell"))) == "It rhymes with BELL, I'd swear to it."
+  expect clue(:echo(:opening, word("bell"))).starts_with("It starts with the same sound as BELL")
+  expect clue(:echo(:ending, word("bell"))).starts_with("It ends on the same sound as BELL")
+  expect clue(:echo(:vowel, word("bell"))).starts_with("Its strongest vowel is the same as in BELL")
+  expect clue(:wrong_word(word("bell"))).contains("BELL. It isn't that")
+  expect clue(:letter_count(7)) == "I can see it written down: 7 letters."
+  expect clue(:first_letters("thi")) == "It begins T-H-I, I know it does."
+}
+
+test "a comparison has its words the right way round" {
+  made = Comparison { channel: :sound, guess: word("pin"), verdict: :nearer, rival: word("cow") }
+  expect comparison(made) == "PIN is nearer in sound than COW."
+  expect comparison(Comparison { ..made, verdict: :farther, channel: :meaning })
+    == "PIN isn't as near in meaning as COW."
+  expect comparison(Comparison { ..made, verdict: :level })
+    == "In sound, there's little to choose between PIN and COW."
+}
+
+fn said(effect: Effect, stuck: [Distraction] = []) -> List<Line> {
+  reaction(word("glove"), Reaction { effect, comparisons: [] }, stuck, 0)
+}
+
+test "a clue that's held back isn't told" {
+  awl = Distraction { word: word("awl"), channel: :meaning }
+  expect said(:released(:recollection(protect)))
+    == [:speech("GLOVE... no, but wait. It kept her from harm.")]
+  expect said(:held_back(:recollection(protect), awl))
+    == [:speech("GLOVE... oh, there's something behind that, but I can't get past AWL.")]
+}
+
+test "she drifts back to whatever is stuck" {
+  drift = Effect.drifted(Drift { stirred: [word("dove")], lead: none })
+  expect said(drift) == [:speech("GLOVE... DOVE... no, nothing's coming.")]
+  expect said(drift, [Distraction { word: word("awl"), channel: :meaning }])
+    == [:speech("GLOVE... DOVE... and round we come to AWL again.")]
+}
