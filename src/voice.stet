@@ -108,3 +108,37 @@ const fruitless: List<Text> = [
   "no, that's the wrong drawer.",
   "no, that thread's come away in my hand.",
 ]
+
+pub fn recognition(word: Word, turn: Size) -> Text {
+  delight = in_turn(turn, [
+    "That's it! Oh, you clever thing.",
+    "There it is! It was there the whole time.",
+    "Thank you. That's like getting a stone out of a shoe.",
+    "Of course it is. What else would it be?",
+  ])
+  "{quoted(word)}! {delight}"
+}
+
+// She can't tell how near such a word is, so none of these says that it's far.
+pub fn unknown_word(turn: Size) -> Text {
+  in_turn(turn, [
+    "That's not a word I keep in stock, love. Try me with a plainer one.",
+    "I can't place that one, so I couldn't say if it's near or far.",
+    "No, I don't have that word by me. What else have you got?",
+  ])
+}
+
+pub fn after_chat(had_stuck: [Word], returned: [Clue]) -> Text {
+  cleared = had_stuck.map(word => quoted(word)).join(" and ")
+  opener = if had_stuck.is_empty() {
+    "Now, where was I?"
+  } else {
+    "There, that's shifted {cleared}."
+  }
+
+  if returned.is_empty() {
+    return "{opener} No, you've had all I've got. It's only the one letter."
+  }
+
+  "{opener} Oh! {returned.map(told => clue(told)).join(" ")}"
+}

@@ -1,0 +1,50 @@
+// What goes on in the shop, around the story.
+import ./script { Line }
+import ./voice
+
+pub fn welcome() -> List<Line> {
+  [
+    :heading("TIP OF HER TONGUE"),
+    :action("""
+      You only came in to have a coat taken up. But Mrs Clarke, who is ninety-one, has you on a stool with pins all round your hem, and she has begun at the beginning.
+      """),
+    help(),
+  ]
+}
+
+const help_text: Str = embed "help.txt"
+
+pub fn help() -> Line { :note(help_text.replace("\n  ", " ")) }
+
+pub fn reminder() -> Line { :note("Type a word, or /chat, /notes, /help or /quit.") }
+
+// Each line is what the player does, a bar, and her answer.
+const small_talk_text: Str = embed "small_talk.txt"
+
+pub fn small_talk(chats_so_far: Size) -> List<Line> {
+  topics = small_talk_text.replace("\n  ", " ").lines().map(topic => "{topic}")
+  topic = voice.in_turn(chats_so_far, topics)
+  (question, some(answer)) = topic.cut_text(" | ") else panic("every topic has an answer")
+  [:action(question), :speech(answer)]
+}
+
+pub fn confiding(secrets_so_far: Size) -> Text {
+  voice.in_turn(secrets_so_far, [
+    "You kept her to her thread. She takes the pins out of her mouth, and lowers her voice.",
+    "She glances at the door.",
+    "Her hands go still.",
+    "She does a few stitches before she goes on.",
+    "She says the next part to your hem.",
+  ])
+}
+
+pub fn ending(secrets_heard: Size) -> List<Line> {
+  [
+    :action(
+      "She bites off the thread, and hands you down from the stool. It has got dark outside."
+    ),
+    :note("The end. She trusted you with {secrets_heard.with_noun("secret", "secrets")} today."),
+  ]
+}
+
+pub fn goodbye() -> List<Line> { [:speech("Off you go, then. Mind the pins.")] }
