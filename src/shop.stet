@@ -14,7 +14,7 @@ pub fn welcome() -> List<Line> {
 
 const help_text: Str = embed "help.txt"
 
-pub fn help() -> Line { :note(help_text.replace("\n  ", " ")) }
+pub fn help() -> Line { :note(help_text.trim().replace("\n  ", " ")) }
 
 pub fn reminder() -> Line { :note("Type a word, or /chat, /notes, /help or /quit.") }
 
