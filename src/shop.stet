@@ -1,6 +1,6 @@
 // What goes on in the shop, around the story.
+import ./phrasing { Phrasing }
 import ./script { Line }
-import ./voice
 
 pub fn welcome() -> List<Line> {
   [
@@ -21,15 +21,15 @@ pub fn reminder() -> Line { :note("Type a word, or /chat, /notes, /help or /quit
 // Each line is what the player does, a bar, and her answer.
 const small_talk_text: Str = embed "small_talk.txt"
 
-pub fn small_talk(chats_so_far: Size) -> List<Line> {
+pub fn small_talk(edit phrasing: Phrasing) -> List<Line> {
   topics = small_talk_text.replace("\n  ", " ").lines().map(topic => "{topic}")
-  topic = voice.in_turn(chats_so_far, topics)
+  topic = phrasing.next(topics)
   (question, some(answer)) = topic.cut_text(" | ") else panic("every topic has an answer")
   [:action(question), :speech(answer)]
 }
 
-pub fn confiding(secrets_so_far: Size) -> Text {
-  voice.in_turn(secrets_so_far, [
+pub fn confiding(edit phrasing: Phrasing) -> Text {
+  phrasing.next([
     "You kept her to her thread. She takes the pins out of her mouth, and lowers her voice.",
     "She glances at the door.",
     "Her hands go still.",

@@ -1,5 +1,6 @@
 // One visit to her shop: the story, told a word at a time.
 import ./hearing { Command }
+import ./phrasing { Phrasing }
 import ./script { Line }
 import ./search { Search }
 import ./shop
@@ -15,8 +16,7 @@ pub type Visit {
   pub readonly search: Search,
   pub readonly has_left: Bool = false,
   secrets_heard: Size = 0,
-  chats: Size = 0,
-  turns: Size = 0,
+  phrasing: Phrasing = Phrasing(),
 }
   claim @words_found <= @passages.size
   claim if @words_found < @passages.size { @search.lost == @passages[@words_found].lost }
@@ -54,16 +54,15 @@ pub fn Visit.hear(edit self, line: Str) -> List<Line> {
 
   claim @passages == old @passages
 
-  @turns += 1
   match hearing.interpret(line, @search.lost.word) {
     :the_word => @recover_word()
     :guess(guess) => {
       reaction = @search.consider(guess)
-      voice.reaction(guess, reaction, @search.distractions, @turns)
+      voice.reaction(guess, reaction, @search.distractions, edit @phrasing)
     }
     :command(command) => @obey(command)
-    :misspelling => [:speech("Oh! That's it, all but the spelling. Try it again.")]
-    :unknown_word => [:speech(voice.unknown_word(@turns))]
+    :misspelling => [:speech("Oh! That's very nearly how it's spelled. Try it again.")]
+    :unknown_word => [:speech(voice.unknown_word(edit @phrasing))]
     :several_words => [:speech("One word at a time, love, or I'll drop the lot.")]
     :unknown_command | :nothing => [shop.reminder()]
   }
@@ -74,11 +73,11 @@ fn Visit.recover_word(edit self) -> List<Line> {
 
   passage = @passages[@words_found]
   var lines: List<Line> = [
-    :speech(voice.recognition(passage.lost.word, @turns)),
+    :speech(voice.recognition(passage.lost.word, edit @phrasing)),
     :speech(passage.sequel),
   ]
   if @search.subject_changes <= most_changes_for_a_secret {
-    lines += [:action(shop.confiding(@secrets_heard)), :speech(passage.secret)]
+    lines += [:action(shop.confiding(edit @phrasing)), :speech(passage.secret)]
     @secrets_heard += 1
   }
 
@@ -100,9 +99,7 @@ fn Visit.obey(edit self, command: Command) -> List<Line> {
 fn Visit.chat(edit self) -> List<Line> {
   had_stuck = @search.distractions.map(distraction => copy distraction.word)
   returned = @search.change_subject()
-  aside = shop.small_talk(@chats)
-  @chats += 1
-  aside + [:speech(voice.after_chat(had_stuck, returned))]
+  shop.small_talk(edit @phrasing) + [:speech(voice.after_chat(had_stuck, returned))]
 }
 
 pub fn Visit.leave(edit self) -> List<Line> {

@@ -2,15 +2,13 @@
 import ./clues { Clue }
 import ./comparing { Comparison }
 import ./drifting { Drift }
+import ./phrasing { Phrasing }
 import ./script { Line }
 import ./search { Distraction, Reaction }
 import ./sound { Rhythm }
 import ./vocabulary { Word }
 
 pub fn quoted(word: Word) -> Text { word.spelling.upper_ascii() }
-
-// She takes her phrases in turn, so that she doesn't say the same thing twice running.
-pub fn in_turn(turn: Size, phrases: [Text]) -> Text { phrases[turn % phrases.size] }
 
 pub fn clue(told: Clue) -> Text {
   match told {
@@ -44,16 +42,21 @@ fn comparison(made: Comparison) -> Text {
   }
 }
 
-pub fn reaction(guess: Word, reacted: Reaction, stuck: [Distraction], turn: Size) -> List<Line> {
+pub fn reaction(
+  guess: Word,
+  reacted: Reaction,
+  stuck: [Distraction],
+  edit phrasing: Phrasing,
+) -> List<Line> {
   said = quoted(guess)
   response = match reacted.effect {
-    :released(released) => "{said}... {in_turn(turn, jogged)} {clue(released)}"
-    :lodged(distraction) => "{said}. {said}, {said}. {in_turn(turn, lodged(distraction))}"
+    :released(released) => "{said}... {phrasing.next(jogged)} {clue(released)}"
+    :lodged(distraction) => "{said}. {said}, {said}. {phrasing.next(lodged(distraction))}"
     :held_back(_, by) =>
       "{said}... oh, there's something behind that, but I can't get past {quoted(by.word)}."
     :crowded_out(by) =>
       "{said}... it's thereabouts, but it only brings me back to {quoted(by.word)}."
-    :drifted(drift) => drifted(guess, drift, stuck, turn)
+    :drifted(drift) => drifted(guess, drift, stuck, edit phrasing)
     :repeated => "We've had {said}, love."
   }
 
@@ -72,6 +75,8 @@ const jogged: List<Text> = [
   "not that. Hold on, though.",
   "no, but you've reminded me.",
   "ooh. No. But here's a thing.",
+  "no. But now you say that.",
+  "no, but it's tugged something.",
 ]
 
 fn lodged(distraction: Distraction) -> List<Text> {
@@ -92,25 +97,25 @@ pub fn stuck_note(distraction: Distraction) -> Text {
   "{quoted(distraction.word)} is stuck. Guesses bring no clues to the {distraction.channel.name} until you /chat."
 }
 
-fn drifted(guess: Word, drift: Drift, stuck: [Distraction], turn: Size) -> Text {
+fn drifted(guess: Word, drift: Drift, stuck: [Distraction], edit phrasing: Phrasing) -> Text {
   trail = ([guess] + drift.stirred).map(word => quoted(word)).join("... ")
   if drift.lead is some(lead) {
     return "{trail}... now, there's a thought. {comparison(lead)}"
   }
 
-  if stuck.is_empty() { return "{trail}... {in_turn(turn, fruitless)}" }
+  if stuck.is_empty() { return "{trail}... {phrasing.next(fruitless)}" }
   "{trail}... and round we come to {stuck.map(each => quoted(each.word)).join(" and ")} again."
 }
 
 const fruitless: List<Text> = [
   "no, nothing's coming.",
   "no, I'm just wandering now.",
-  "no, that's the wrong drawer.",
+  "no, that drawer's empty.",
   "no, that thread's come away in my hand.",
 ]
 
-pub fn recognition(word: Word, turn: Size) -> Text {
-  delight = in_turn(turn, [
+pub fn recognition(word: Word, edit phrasing: Phrasing) -> Text {
+  delight = phrasing.next([
     "That's it! Oh, you clever thing.",
     "There it is! It was there the whole time.",
     "Thank you. That's like getting a stone out of a shoe.",
@@ -120,8 +125,8 @@ pub fn recognition(word: Word, turn: Size) -> Text {
 }
 
 // She can't tell how near such a word is, so none of these says that it's far.
-pub fn unknown_word(turn: Size) -> Text {
-  in_turn(turn, [
+pub fn unknown_word(edit phrasing: Phrasing) -> Text {
+  phrasing.next([
     "That's not a word I keep in stock, love. Try me with a plainer one.",
     "I can't place that one, so I couldn't say if it's near or far.",
     "No, I don't have that word by me. What else have you got?",

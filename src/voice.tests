@@ -24,7 +24,8 @@ test "a comparison has its words the right way round" {
 }
 
 fn said(effect: Effect, stuck: [Distraction] = []) -> List<Line> {
-  reaction(word("glove"), Reaction { effect, comparisons: [] }, stuck, 0)
+  var phrasing = Phrasing()
+  reaction(word("glove"), Reaction { effect, comparisons: [] }, stuck, edit phrasing)
 }
 
 test "a clue that's held back isn't told" {

@@ -20,5 +20,5 @@ expect_text 'word 2 of'
   yes 'needle' | head -n 500000 | tr '\n' ' '
   echo 'thimble'
 } | "$PROGRAM" > out
-expect_text "I can't place that one"
+expect_text "not a word I keep in stock"
 expect_text 'THIMBLE!'
