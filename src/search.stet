@@ -138,3 +138,9 @@ pub fn Search.change_subject(edit self) -> List<Clue> {
   @subject_changes += 1
   returned
 }
+
+// She tells a passage's secret if the subject was changed no more often than this.
+const most_changes_for_a_secret = 1
+
+// Negative once the secret can't be earned.
+pub fn Search.chats_to_spare(self) -> Int { most_changes_for_a_secret - @subject_changes }

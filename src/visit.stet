@@ -1,14 +1,12 @@
 // One visit to her shop: the story, told a word at a time.
 import ./hearing { Command }
+import ./notebook
 import ./phrasing { Phrasing }
 import ./script { Line }
 import ./search { Search }
 import ./shop
 import ./story { Passage }
 import ./voice
-
-// She tells a passage's secret if the subject was changed no more often than this.
-const most_changes_for_a_secret = 1
 
 pub type Visit {
   pub readonly passages: List<Passage>,
@@ -76,7 +74,7 @@ fn Visit.recover_word(edit self) -> List<Line> {
     :speech(voice.recognition(passage.lost.word, edit @phrasing)),
     :speech(passage.sequel),
   ]
-  if @search.subject_changes <= most_changes_for_a_secret {
+  if @search.chats_to_spare() >= 0 {
     lines += [:action(shop.confiding(edit @phrasing)), :speech(passage.secret)]
     @secrets_heard += 1
   }
@@ -90,7 +88,7 @@ fn Visit.recover_word(edit self) -> List<Line> {
 fn Visit.obey(edit self, command: Command) -> List<Line> {
   match command {
     :chat => @chat()
-    :notes => [shop.reminder()]
+    :notes => notebook.pages(@search)
     :help => [shop.help()]
     :quit => @leave()
   }
