@@ -9,6 +9,15 @@ const rhythms: List<(Str, Int, Int)> = [
   ("apprentice", 3, 1),
   ("mannequin", 3, 0),
   ("lapel", 2, 1),
+  ("ventriloquist", 4, 1),
+  ("chandelier", 3, 2),
+  ("metronome", 3, 0),
+  ("confetti", 3, 1),
+  ("kaleidoscope", 4, 1),
+  ("gondola", 3, 0),
+  ("chrysanthemum", 4, 1),
+  ("cataract", 3, 0),
+  ("heirloom", 2, 0),
 ]
 
 test "the lost words have the rhythms that a dictionary gives" {

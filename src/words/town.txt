@@ -141,6 +141,7 @@ cemetery SE-mi-tree death church
 italy/italian I-tu-lee italy travel
 venice VE-nis italy water travel
 rome rohm italy church old
+byzantium bi-ZAN-tee-um church old
 japan ju-PAN asia travel
 asia AY-zhu asia large
 
