@@ -6,9 +6,11 @@ import ./story
 import ./visit { Visit }
 
 // Help a tailor find the words that she keeps just missing.
-data Options {}
+data Options {
+  after: Text?,  // carry on from the last word that you found
+}
 
-Options is cli.Cli
+Options is cli.Cli { after as "--after WORD" }
 
 fn play(take visit: Visit) {
   io.write_stdout(script.lay_out(visit.opening()))
@@ -24,7 +26,14 @@ fn play(take visit: Visit) {
 }
 
 fn main() -> u8 {
-  _ = cli.read<Options>("tongue") catch e { return cli.report(e) }
-  play(Visit(story.passages)) catch e { return io.report(1, "tongue: {e}") }
+  options = cli.read<Options>("tongue") catch e { return cli.report(e) }
+  start = match options.after {
+    none => Visit(story.passages)
+    some(last_word) => visit.resume(story.passages, last_word) catch e {
+      return cli.report(cli.invalid("tongue", e.message))
+    }
+  }
+
+  play(start) catch e { return io.report(1, "tongue: {e}") }
   0
 }

@@ -33,3 +33,23 @@ test "the end of the input is the same as leaving" with scenarios {
     expect run_command("", input: "pin") == run_command("", input: "pin\n/quit\nthimble\n")
   })
 }
+
+test "the last word found is the way back in" with scenarios {
+  with_game(() => {
+    expect not run_command("").stdout.contains("--after")
+    expect run_command("", input: "thimble\nbarometer\n").stdout.ends_with("--after barometer]\n\n")
+
+    resumed = run_command("--after Barometer", input: "parachute\n").stdout
+    expect resumed.contains("(word 3 of 15)")
+    expect resumed.ends_with("--after parachute]\n\n")
+  })
+}
+
+test "there's no way in by a wrong word, or by the last one" with scenarios {
+  (word, message) = each(("needle", "she never lost that word"), ("heirloom", "the story is over"))
+  with_game(() => {
+    refused = run_command("--after {word}")
+    expect (refused.exit_code, refused.stdout) == (2, "")
+    expect refused.stderr.contains(message)
+  })
+}

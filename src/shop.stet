@@ -1,6 +1,7 @@
 // What goes on in the shop, around the story.
 import ./phrasing { Phrasing }
 import ./script { Line }
+import ./vocabulary { Word }
 
 pub fn welcome() -> List<Line> {
   [
@@ -9,6 +10,15 @@ pub fn welcome() -> List<Line> {
       You only came in to have a coat taken up. But Mrs Clarke, who is ninety-one, has you on a stool with pins all round your hem, and she has begun at the beginning.
       """),
     help(),
+  ]
+}
+
+pub fn welcome_back(last_told: Text) -> List<Line> {
+  [
+    :heading("TIP OF HER TONGUE"),
+    :action("Mrs Clarke has you back up on the stool before the door has shut."),
+    reminder(),
+    :speech("Where had we got to? Oh, yes. {last_told}"),
   ]
 }
 
@@ -47,4 +57,8 @@ pub fn ending(secrets_heard: Size) -> List<Line> {
   ]
 }
 
-pub fn goodbye() -> List<Line> { [:speech("Off you go, then. Mind the pins.")] }
+pub fn goodbye(last_found: Word?) -> List<Line> {
+  farewell = Line.speech("Off you go, then. Mind the pins.")
+  word = last_found else return [farewell]
+  [farewell, :note("To carry on from here, run the game with --after {word.spelling}")]
+}

@@ -19,17 +19,34 @@ pub type Visit {
   claim @words_found <= @passages.size
   claim if @words_found < @passages.size { @search.lost == @passages[@words_found].lost }
 
-pub fn Visit.new(passages: [Passage]) -> Visit {
-  require not passages.is_empty()
+// `words_found` counts those of earlier visits.
+pub fn Visit.new(passages: [Passage], words_found: Size = 0) -> Visit {
+  require words_found < passages.size
 
-  Visit { passages: copy passages, words_found: 0, search: search_for(passages[0]) }
+  Visit { passages: copy passages, words_found, search: search_for(passages[words_found]) }
+}
+
+// Picks the story up after a word that was found on an earlier visit.
+pub fn resume(passages: [Passage], last_word: Str) -> Visit {
+  position = passages.find_where(passage => hearing.names(last_word, passage.lost.word))
+    else fail CannotResume.not_in_the_story
+  if position + 1 == passages.size { fail CannotResume.story_is_over }
+  Visit(passages, position + 1)
+}
+
+pub table CannotResume | message: LogLine {
+  not_in_the_story     | "she never lost that word"
+  story_is_over        | "that was her last word, so the story is over"
 }
 
 fn search_for(passage: Passage) -> Search { Search(passage.lost, passage.offer) }
 
 pub fn Visit.is_over(self) -> Bool { @has_left or @words_found == @passages.size }
 
-pub fn Visit.opening(self) -> List<Line> { shop.welcome() + @lead_in() }
+pub fn Visit.opening(self) -> List<Line> {
+  if @words_found == 0 { return shop.welcome() + @lead_in() }
+  shop.welcome_back(@passages[@words_found - 1].sequel) + @lead_in()
+}
 
 fn Visit.lead_in(self) -> List<Line> {
   passage = @passages[@words_found]
@@ -102,5 +119,5 @@ fn Visit.chat(edit self) -> List<Line> {
 
 pub fn Visit.leave(edit self) -> List<Line> {
   @has_left = true
-  shop.goodbye()
+  shop.goodbye(@passages[..@words_found].last().map(passage => copy passage.lost.word))
 }
