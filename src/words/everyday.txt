@@ -262,3 +262,12 @@ science SAI-uns science learn
 gravity GRA-vi-tee science fall
 luck luk predict good
 secret SEE-krit keep cover
+tide taid water time
+prayer prair church speak
+omen OH-mun predict
+career ku-REER work
+object OB-jekt material
+thing thing material
+sphere sfeer round
+wreck rek boat bad
+original u-RI-ji-nul art precious

@@ -25,6 +25,11 @@ sundial SUN-dai-ul time dial garden
 metronome/metranome ME-tru-nohm music rhythm time swing sound wood
 ruler ROO-lur school long wood
 scales skaylz kitchen shop dial
+barograph BA-ru-grahf weather air predict writing
+seismograph SAIZ-mu-grahf land writing
+odometer oh-DO-mi-tur vehicle dial
+ticker TI-kur time rhythm sound
+abacus A-bu-kus number wood
 
 [tool]
 tool tool work
@@ -82,6 +87,10 @@ lens lenz eye glass round
 prism PRI-zum light colour glass
 mirror MI-rur glass wall light
 camera KAM-ru machine memory art
+stereoscope STE-ree-u-skohp eye glass toy
+viewmaster VYOO-mah-stur eye toy turn
+magnifier MAG-ni-fai-ur eye glass
+goggles GO-gulz eye protect
 
 [tool kitchen]
 knife naif cut metal sharp
@@ -123,6 +132,10 @@ barrel BA-rul drink wood round
 tube tyoob long hollow round
 cylinder SI-lin-dur long hollow round
 pipe paip blow long hollow
+handbag HAND-bag carry leather female
+wallet WO-lit money leather fold
+tray tray carry kitchen flat
+urn urn death keep
 
 [furniture home]
 furniture FUR-ni-chur wood
@@ -166,6 +179,11 @@ torch torch carry hand
 spotlight SPOT-lait theatre show
 footlights FUUT-laits theatre foot
 limelight LAIM-lait theatre white
+lustre/luster LU-stur ornament glass hang
+lighting LAI-ting theatre ceiling
+floodlight FLUD-lait large sport
+gaslight GAS-lait heat old
+skylight SKAI-lait ceiling window glass
 
 [machine]
 machine mu-SHEEN work metal
@@ -199,6 +217,13 @@ teddy TE-dee animal soft
 jigsaw JIG-saw game pattern
 puzzle PU-zul game learn
 swing swing swing rope sit
+dollhouse/dollshouse DOL-hows home small
+gyroscope JAI-ru-skohp turn science
+pinwheel PIN-weel turn blow colour
+spirograph SPAI-ru-grahf pattern turn art
+maraca mu-RA-ku music rhythm hollow
+crayon KRAY-on colour art
+top top turn wood
 
 [treasure]
 heirloom/hierloom AIR-loom family keep give memory death old precious
@@ -219,6 +244,18 @@ gift gift give party
 trinket TRING-kit ornament small
 trophy TROH-fee sport keep metal
 prize praiz game give
+artefact/artifact AR-ti-fakt old make
+collectable/collectible ku-LEK-tu-bul keep precious
+curio KYOO-ree-oh ornament old
+asset A-set money precious
+investment in-VEST-munt money keep
+estate i-STAYT land death law
+possession pu-ZE-shun keep
+masterpiece MAH-stur-pees art precious
+talisman TA-liz-mun keep protect
+token TOH-kun give memory small
+present PRE-zunt give party
+monument MO-nyu-munt memory stone large
 
 [material]
 metal ME-tul metal

@@ -44,6 +44,24 @@ thistle THI-sul sharp
 petal PE-tul small soft
 blossom BLO-sum tree spring
 bloom bloom spring
+zinnia ZI-nee-u round red
+gerbera JUR-bu-ru round
+amaryllis a-mu-RI-lis red large
+narcissus nar-SI-sus spring white
+hibiscus hi-BIS-kus asia red
+fuchsia FYOO-shu hang red
+freesia FREE-zhu sweet
+gardenia gar-DEE-nee-u sweet white
+wisteria wi-STEER-ee-u asia hang
+clematis KLE-mu-tis wall
+poinsettia poyn-SE-tee-u party red
+cyclamen SI-klu-mun autumn small
+foxglove FOKS-gluv finger long
+hollyhock HO-lee-hok long
+lupin LOO-pin long
+snapdragon SNAP-dra-gun mouth
+honeysuckle HU-nee-su-kul sweet
+sweetpea SWEET-pee sweet
 
 [flower ornament]
 bouquet boo-KAY wedding give throw
@@ -242,6 +260,21 @@ tomato tu-MAH-toh vegetable red
 carrot KA-rut vegetable long
 onion UN-yun vegetable round
 cabbage KA-bij vegetable round
+marrow MA-roh vegetable garden large
+leek leek vegetable garden long
+cauliflower KO-lee-flow-ur vegetable round white
+pumpkin PUMP-kin vegetable autumn round
+turnip TUR-nip vegetable round
+cucumber KYOO-kum-bur vegetable long
+lettuce LE-tis vegetable garden
+rhubarb ROO-barb fruit garden red
+bean been vegetable garden small
+pea pee vegetable round small
+asparagus u-SPA-ru-gus vegetable long
+ham ham animal
+icing AI-sing wedding sweet white
+almond AH-mund tree wedding small
+macaroni ma-ku-ROH-nee italy hollow
 
 [drink]
 drink dringk mouth
@@ -252,3 +285,6 @@ milk milk farm white
 beer beer party
 wine wain party fruit
 champagne sham-PAYN party wedding precious
+sherry SHE-ree party sweet
+whisky/whiskey WI-skee heat
+martini mar-TEE-nee party italy

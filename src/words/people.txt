@@ -19,6 +19,20 @@ cavalier ka-vu-LEER war old
 bride braid wedding female
 groom groom wedding male
 bridesmaid BRAIDZ-mayd wedding help female
+god god church lead
+saint saynt church good
+oracle O-ru-kul predict speak
+prophet PRO-fit predict church
+wizard WI-zurd pretend old
+sorcerer SOR-su-rur pretend
+witch wich pretend female
+giant JAI-unt large
+dwarf dworf small
+lodger LO-jur home money
+prisoner PRI-zu-nur law
+ward word protect law young
+companion kum-PAN-yun help
+customer KU-stu-mur shop money
 
 [person family]
 mother/mum MU-dhur female
@@ -40,6 +54,9 @@ orphan OR-fun death young
 ancestor AN-ses-tur memory death old
 descendant di-SEN-dunt young
 heir air give death law
+twin twin
+niece nees female
+nephew NE-fyoo male
 
 [person learn]
 apprentice/aprentice u-PREN-tis work school help make young
@@ -104,6 +121,20 @@ lawyer LOY-ur law speak
 priest preest church speak
 artist AR-tist art make
 writer RAI-tur writing make
+lackey LA-kee help
+skivvy SKI-vee help clean
+underling UN-dur-ling help small
+drudge druj help
+deputy DE-pyu-tee help lead
+sidekick SAID-kik help
+waiter WAY-tur help food
+mechanic mi-KA-nik machine
+engineer en-ji-NEER machine make
+plumber PLU-mur water make
+policeman/police pu-LEES-mun law
+airman AIR-mun aircraft war
+tuner TYOO-nur music ear
+meteorologist mee-tee-u-RO-lu-jist weather predict
 
 [person theatre]
 ventriloquist/ventrilloquist ven-TRI-lu-kwist speak mouth pretend figure funny throw
@@ -132,6 +163,11 @@ conductor kun-DUK-tur music rhythm lead
 performer pur-FOR-mur show
 entertainer en-tur-TAY-nur show funny
 audience AW-dee-uns look sit
+stooge stooj funny help
+compere KOM-pair speak lead
+soprano su-PRAH-noh music mouth female
+mentalist MEN-tu-list pretend predict
+escapologist e-sku-PO-lu-jist pretend rope
 
 [body]
 body BO-dee person
@@ -176,6 +212,14 @@ skin skin cover
 bone bohn white
 skeleton SKE-li-tun death figure
 blood blud red
+skull skul head death
+spine spain long
+lung lung chest air
+liver LI-vur waist
+kidney KID-nee waist
+macula MA-kyu-lu eye look
+corpse korps death still
+moustache/mustache mu-STAHSH mouth male
 
 [illness medicine]
 cataract/cateract KA-tu-rakt eye look cover cloudy old
@@ -205,6 +249,17 @@ cancer KAN-sur death
 blister BLIS-tur foot small
 callus KA-lus finger small
 scar skar cut
+depression di-PRE-shun feeling bad
+stroke strohk head old
+tumour/tumor TYOO-mur bad
+cyst sist small
+ulcer UL-sur waist
+floater FLOH-tur eye look small
+degeneration di-je-nu-RAY-shun old bad
+condition kun-DI-shun body
+symptom SIMP-tum body
+allergy A-lur-jee flower
+measles MEE-zulz young red
 
 [medicine]
 medicine MED-sun help

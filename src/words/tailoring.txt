@@ -63,6 +63,11 @@ doll dol toy body small
 puppet PU-pit toy theatre hand pretend
 marionette ma-ree-u-NET toy theatre string wood
 robot ROH-bot machine body metal
+form form body show
+mould/mold mohld make hollow
+automaton aw-TO-mu-tun machine body move
+gargoyle GAR-goyl church stone
+gnome nohm garden small still
 
 [clothing]
 clothes/clothing klohdhz cloth
@@ -114,6 +119,16 @@ belt belt waist fasten leather
 sash sash waist chest silk
 cummerbund KU-mur-bund waist party silk
 handkerchief/hanky HANG-kur-chif cloth fold clean small
+breeches BRI-chiz leg old
+shorts shorts leg small
+braces BRAY-siz chest fasten
+bowtie boh-TAI neck party
+underwear UN-dur-wair cover
+overalls OH-vur-awlz work protect
+robe rohb cover long
+beret BE-ray head wool
+wig wig head pretend
+sandal SAN-dul foot leather
 
 [clothing coat]
 coat koht cover heat
@@ -125,6 +140,8 @@ overcoat OH-vur-koht cover wool long
 raincoat RAYN-koht weather protect
 cloak klohk cover long
 cape kayp cover neck
+tailcoat TAYL-koht chest party long
+anorak A-nu-rak weather protect
 
 [clothing sewing]
 lapel/lapelle lu-PEL coat chest fold edge flat
@@ -153,6 +170,13 @@ frill fril ornament edge
 ruffle RU-ful ornament edge fold
 sequin SEE-kwin ornament light small round
 tassel TA-sul ornament hang string
+revers ri-VEER coat chest fold edge
+shoulderpad SHOHL-dur-pad coat neck soft
+vent vent coat cut
+waistband WAYST-band waist edge
+inseam IN-seem leg measure
+cufflink KUF-lingk hand fasten metal
+selvedge/selvage SEL-vij cloth edge
 
 [cloth material]
 cloth kloth sewing
@@ -191,3 +215,9 @@ tiara tee-AH-ru head precious female
 diamond DAI-mund stone precious
 pearl purl water white round precious
 bead beed glass small round
+emerald EM-ruld stone precious
+ruby ROO-bee stone precious red
+cameo KA-mee-oh chest head old
+amulet A-myu-lit neck protect
+charm charm protect small
+corsage kor-SAHZH flower chest wedding

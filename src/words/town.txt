@@ -20,6 +20,11 @@ galleon GA-lee-un blow old
 trawler TRAW-lur fish work
 lifeboat LAIF-boht protect help
 submarine SUB-mu-reen war metal
+speedboat SPEED-boht machine move
+steamer STEE-mur travel machine
+pedalo PE-du-loh foot small
+catamaran ka-tu-mu-RAN blow
+coracle KO-ru-kul round small
 
 [boat water]
 oar or push long wood
@@ -46,6 +51,8 @@ rocket RO-kit vehicle fly heat
 airline AIR-lain fly travel
 skydiving/skydive SKAI-dai-ving fall sport
 ripcord RIP-kord fall rope
+blimp blimp vehicle fly round
+jet jet vehicle fly move
 
 [vehicle]
 vehicle VEE-i-kul travel move
@@ -64,6 +71,11 @@ pram pram push young
 sledge slej cold wood
 tractor TRAK-tur farm machine
 ambulance AM-byu-luns medicine
+limousine/limo li-mu-ZEEN travel long black precious
+cab kab travel money
+coach kohch travel large
+rickshaw RIK-shaw travel asia
+tank tangk war metal
 
 [weapon war]
 weapon WE-pun
@@ -75,6 +87,12 @@ arrow A-roh fly sharp
 catapult KA-tu-pult throw toy
 shield sheeld protect
 armour/armor AR-mur protect clothing metal
+shell shel metal hollow
+grenade gru-NAYD throw small
+missile MI-sail fly sky
+mine main land
+flare flair light sky
+camouflage KA-mu-flahzh cloth cover pattern
 
 [building]
 building BIL-ding place
@@ -123,6 +141,11 @@ kitchen KI-chin room kitchen
 attic A-tik room keep
 cellar SE-lur room keep cold
 workshop WURK-shop room work make
+restaurant RE-stront food
+casino ku-SEE-noh game money
+shrine shrain church memory
+marquee mar-KEE cloth party rope
+gallery GA-lu-ree art theatre
 
 [place]
 place plays
@@ -189,6 +212,18 @@ cymbal SIM-bul rhythm metal round
 triangle TRAI-ang-gul rhythm metal
 xylophone ZAI-lu-fohn rhythm wood
 bell bel church swing metal hollow
+viola vee-OH-lu string wood
+lute loot string old
+ukulele yoo-ku-LAY-lee string small
+oboe OH-boh blow wood
+tuba TYOO-bu blow metal large
+recorder ri-KOR-dur blow school
+bagpipes BAG-paips blow air
+harpsichord HARP-si-kord keyboard old
+concertina kon-sur-TEE-nu fold air
+castanet ka-stu-NET rhythm wood hand
+tuningfork TYOO-ning-fork metal measure
+musicbox MYOO-zik-boks turn toy wood
 
 [theatre]
 stage stayj place show
@@ -201,6 +236,9 @@ magic MA-jik pretend show
 trick trik pretend
 joke johk speak funny
 applause u-PLAWZ hand sound
+performance pur-FOR-muns show event
+matinee MA-ti-nay show time
+backdrop BAK-drop cloth hang
 
 [ornament]
 confetti/confeti kun-FE-tee wedding party throw fall colour paper small
@@ -218,6 +256,11 @@ flag flag cloth fly colour
 mobile MOH-bail ceiling hang turn
 mosaic moh-ZAY-ik art pattern colour glass
 fountain FOWN-tin water garden stone
+crucifix KROO-si-fiks church wall
+cross kros church
+globe glohb round land
+bauble BAW-bul party hang glass round
+graffiti gru-FEE-tee wall writing
 
 [art]
 art art make
@@ -244,6 +287,10 @@ contract KON-trakt law work
 indenture in-DEN-chur law work learn
 will wil law death give
 album AL-bum memory family keep
+bible BAI-bul church
+chart chart boat measure
+poem POH-im art rhythm
+dictionary DIK-shun-ree language
 
 [game]
 game gaym
