@@ -6,8 +6,8 @@ fn stirred_by(guess: Str, tried: [Str] = [], channels: [Channel] = Channel.all) 
 }
 
 test "a guess stirs one word by its meaning and one by its sound" {
-  expect stirred_by("cow") == ["pig", "key"]
-  expect stirred_by("cow", channels: [:sound]) == ["key"]
+  expect stirred_by("cow") == ["pig", "plough"]
+  expect stirred_by("cow", channels: [:sound]) == ["plough"]
   expect stirred_by("cow", channels: []) == []
 }
 

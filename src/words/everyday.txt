@@ -117,6 +117,39 @@ grow groh plant garden
 travel TRA-vul travel move
 collide ku-LAID push bad
 repel ri-PEL push
+open OH-pun move
+close klohz cover
+start start move
+stop stop still
+wait wayt time still
+find faind look
+lose looz bad
+send send give
+take tayk hand
+bring bring carry
+hit hit push hand
+kick kik push foot
+fight fait war
+bend bend fold
+stretch strech long
+rub rub hand clean
+pour por water fall
+dig dig land garden
+ride raid travel sit
+drive draiv travel vehicle
+ask ahsk speak
+tell tel speak
+call kawl speak
+know noh memory learn
+guess ges idea predict
+die dai death
+live liv home
+own ohn keep
+pass pahs give move
+blink blingk eye
+stare stair eye look
+fade fayd colour cloudy
+glow gloh light
 
 [quality]
 small smawl small
@@ -175,6 +208,26 @@ poor por money bad
 safe sayf protect keep
 fake fayk pretend
 dead ded death
+high hai sky
+low loh land
+deep deep water
+thick thik large
+smooth smoodh flat soft
+rough ruf sharp
+strong strong push
+weak week soft
+empty EMP-tee hollow
+dirty DUR-tee clean bad
+shiny SHAI-nee light metal
+pretty PRI-tee look good
+ugly UG-lee look bad
+fancy FAN-see ornament precious
+cheap cheep money
+expensive ik-SPEN-siv money precious
+silent SAI-lunt sound still
+dull dul cloudy
+sick sik illness
+tired TAI-urd sleep
 
 [colour]
 colour/color/colourful/colorful KU-lur look
@@ -271,3 +324,25 @@ thing thing material
 sphere sfeer round
 wreck rek boat bad
 original u-RI-ji-nul art precious
+life laif time
+mind maind head memory
+peace pees war good
+truth trooth good
+power POW-ur lead
+hole hohl hollow
+line lain long flat
+point poynt sharp
+corner KOR-nur edge
+spot spot small round
+stripe straip pattern long
+spiral SPAI-rul pattern turn
+sign sain show writing
+signal SIG-nul show
+message ME-sij writing speak
+news nyooz speak learn
+weight wayt measure
+length length measure long
+price prais money shop
+business BIZ-nis work money
+army AR-mee war
+navy NAY-vee war boat

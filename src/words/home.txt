@@ -73,6 +73,22 @@ parasol PA-ru-sol light protect cloth silk
 pen pen writing hand
 pencil PEN-sul writing hand wood
 ink ingk writing black
+screwdriver SKROO-drai-vur turn metal
+shovel SHU-vul land garden
+trowel TROW-ul garden small
+hose hohz garden water long
+blade blayd cut metal sharp
+clip klip fasten metal small
+clamp klamp fasten push
+magnet MAG-nit metal science
+lever LEE-vur push machine
+handle HAN-dul hand turn
+cane kayn long wood old
+rod rod long fish
+match mach heat light wood
+sponge spunj clean water soft
+lid lid cover round
+pad pad protect soft
 
 [tool look]
 telescope TE-li-skohp eye sky science glass long hollow
@@ -164,6 +180,19 @@ bath bahth water clean
 stove stohv kitchen heat
 oven U-vun kitchen heat
 fan fan air blow turn ceiling
+armchair ARM-chair sit soft
+couch kowch sit soft
+mattress MA-tris sleep soft
+rug rug foot wool
+towel TOW-ul clean cloth
+tablecloth TAY-bul-kloth cloth cover
+napkin NAP-kin cloth fold
+fireplace FAI-ur-plays heat wall
+mantelpiece MAN-tul-pees wall stone
+fridge frij kitchen cold
+toilet TOY-lit water sit
+bookcase BUUK-kays writing keep wood
+frame fraym art wall edge
 
 [furniture light]
 chandelier/chandalier shan-du-LEER ornament ceiling hang glass precious large
@@ -201,6 +230,13 @@ typewriter TAIP-rai-tur writing keyboard
 computer kum-PYOO-tur number keyboard
 ventilator VEN-ti-lay-tur air blow medicine
 alarm u-LARM sound protect time
+pump pump push water air
+motor MOH-tur turn move
+battery BA-tu-ree keep science
+radar RAY-dar war sky predict
+siren SAI-run sound war
+record RE-kord music turn round
+screen skreen look flat
 
 [toy]
 toy toy game young
@@ -285,3 +321,13 @@ coal kohl heat black
 paint paynt colour art
 glue gloo fasten
 soap sohp clean
+sand sand land small
+clay klay land art
+mud mud land water
+dust dust clean small
+oil oyl machine
+gas gas air heat
+porcelain POR-su-lin kitchen white precious
+ivory AI-vu-ree animal white precious
+pewter PYOO-tur metal old
+straw straw farm yellow

@@ -88,6 +88,15 @@ oak ohk tree wood large
 pine pain tree wood
 willow WI-loh tree water
 acorn AY-korn tree autumn small
+bush buush garden
+hedge hej garden edge
+branch brahnch tree wood
+thorn thorn sharp
+bud bud flower spring
+herb hurb kitchen garden
+corn korn farm food
+bamboo bam-BOO asia hollow
+palm pahm tree hand
 
 [animal]
 animal A-ni-mul
@@ -138,6 +147,27 @@ caterpillar KA-tur-pi-lur insect young
 chrysalis KRI-su-lis insect cover young
 spider SPAI-dur insect silk hang
 worm wurm insect land long
+pet pet home love
+pony POH-nee farm small
+bull buul farm male
+squirrel SKWI-rul tree small
+hedgehog HEJ-hog garden sharp
+badger BA-jur land black
+otter O-tur water
+giraffe ji-RAHF neck long
+zebra ZE-bru pattern
+kangaroo kang-gu-ROO move
+panda PAN-du asia
+gorilla gu-RI-lu large
+crocodile KRO-ku-dail water mouth
+tortoise TOR-tus protect old
+turtle TUR-tul protect water
+snail snayl garden small
+dragon DRA-gun fly heat
+dinosaur DAI-nu-sor large old
+jellyfish JE-lee-fish water soft
+ant ant insect small
+wasp wosp insect fly sharp
 
 [animal bird]
 bird burd fly
@@ -159,6 +189,12 @@ eagle EE-gul fly large
 peacock PEE-kok colour pattern
 feather FE-dhur fly soft
 wing wing fly aircraft
+hen hen farm female
+crow kroh fly black
+sparrow SPA-roh fly small
+cuckoo KUU-koo fly sound
+turkey TUR-kee farm food
+nest nest home tree
 
 [weather]
 weather WE-dhur sky air
@@ -186,6 +222,14 @@ fog/foggy fog air cloudy
 mist/misty mist water cloudy
 haze/hazy hayz heat cloudy
 rainbow RAYN-boh sky colour light
+hurricane HU-ri-kun air blow large
+tornado tor-NAY-doh air blow turn
+blizzard BLI-zurd blow cold white
+drizzle DRI-zul water fall small
+snowflake SNOH-flayk fall pattern white small
+sunshine SUN-shain light heat
+flood flud water bad
+wave wayv water move
 
 [sky]
 sky skai air
@@ -219,6 +263,14 @@ river RI-vur water long
 lake layk water still
 lagoon lu-GOON water italy still
 waterfall WAW-tur-fawl water fall
+world wurld land large
+country KUN-tree land law
+meadow ME-doh land flower
+jungle JUNG-gul tree heat
+volcano vol-KAY-noh land heat
+pond pond water garden
+stream streem water move
+coast kohst water edge
 
 [food]
 food food kitchen
@@ -275,6 +327,18 @@ ham ham animal
 icing AI-sing wedding sweet white
 almond AH-mund tree wedding small
 macaroni ma-ku-ROH-nee italy hollow
+dinner DI-nur event
+breakfast BREK-fust time
+toast tohst heat wedding
+cream kreem farm white
+pudding PUU-ding sweet
+candy KAN-dee sweet small
+pepper PE-pur heat
+nut nut tree small
+grape grayp fruit small
+peach peech fruit soft
+plum plum fruit tree
+melon ME-lun fruit large
 
 [drink]
 drink dringk mouth

@@ -33,6 +33,17 @@ prisoner PRI-zu-nur law
 ward word protect law young
 companion kum-PAN-yun help
 customer KU-stu-mur shop money
+lady LAY-dee female
+gentleman JEN-tul-mun male
+prince prins lead young male
+princess prin-SES lead young female
+knight nait war metal
+pirate PAI-rut boat bad
+thief theef law bad
+spy spai war look
+hero HEER-oh good
+fool fool funny
+guest gest party
 
 [person family]
 mother/mum MU-dhur female
@@ -220,6 +231,16 @@ kidney KID-nee waist
 macula MA-kyu-lu eye look
 corpse korps death still
 moustache/mustache mu-STAHSH mouth male
+back bak chest
+hip hip waist leg
+heel heel foot
+chin chin head
+cheek cheek head soft
+beard beerd head male
+fingernail FING-gur-nayl finger hand protect
+fist fist hand
+muscle MU-sul move
+smile smail mouth good
 
 [illness medicine]
 cataract/cateract KA-tu-rakt eye look cover cloudy old

@@ -146,6 +146,19 @@ casino ku-SEE-noh game money
 shrine shrain church memory
 marquee mar-KEE cloth party rope
 gallery GA-lu-ree art theatre
+barn barn farm keep
+hut hut home small
+office O-fis work writing
+garage GA-rij vehicle keep
+temple TEM-pul church asia
+windmill WIND-mil blow turn
+chimney CHIM-nee heat hollow
+gate gayt garden wood
+fence fens garden edge
+tunnel TU-nul long hollow
+bedroom BED-room room sleep
+dome dohm ceiling round
+arch arch stone
 
 [place]
 place plays
@@ -291,6 +304,13 @@ bible BAI-bul church
 chart chart boat measure
 poem POH-im art rhythm
 dictionary DIK-shun-ree language
+page payj flat
+envelope EN-vu-lohp fold cover
+stamp stamp small
+magazine ma-gu-ZEEN look
+poster POH-stur wall show
+list list memory
+passport PAHS-port travel law
 
 [game]
 game gaym
@@ -300,3 +320,6 @@ cricket KRI-kit sport throw
 tennis TE-nis sport swing
 chess ches figure wood
 dice dais throw number
+golf golf sport swing
+race rays sport move
+riddle RI-dul language
