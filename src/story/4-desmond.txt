@@ -50,7 +50,7 @@ clue love: You're supposed to hold hands in them.
 clue vehicle: It was like a taxi, only slower, and the driver had a striped jersey.
 clue push: The man stood up behind us, with just the one oar.
 clue water: I trailed my fingers, till I saw what was floating by.
-clue italy: They only have them in Venice.
+clue italy: Well, it was Venice. What else would you be in?
 sequel: A gondola. And the man started singing, and I saw Desmond's face, because he was a quarter
   tone flat. He bore it as far as the Rialto. Then he stood up and gave him the note, and they did the
   rest together, and people clapped from the bridges. I never did miss the boiler.

@@ -11,7 +11,7 @@ clue round: They've great round heads, like a mop.
 clue yellow: His were bronze and yellow, and smelled like pepper and rain.
 clue asia: The Emperor of Japan sits on one, or so Desmond said.
 clue autumn: They come in November, when everything else has given up.
-clue death: In France they only take them to graves.
+clue death: In France they take them to graves.
 sequel: Chrysanthemum. He came second eleven years running. Then he died, in the October, in a
   deckchair, with his hat on. I cut the best three and carried them to the show myself, and I stood by
   that table like a bayonet. He came second. He'd have laughed till he coughed.
