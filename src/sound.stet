@@ -4,13 +4,14 @@ import ./edits
 // Sounds of one family are easily taken for each other.
 type Family = vowel | stop | hiss | hum | glide
 
-// A vowel is named after a word that has it. The weak vowel of "sofa" counts as `strut`.
+// A vowel is named after a word that has it. A stressed "u" is read as `strut`.
 table Phoneme | spelling: Str | family: Family {
   trap        | "a"           | :vowel
   dress       | "e"           | :vowel
   kit         | "i"           | :vowel
   lot         | "o"           | :vowel
-  strut       | "u"           | :vowel
+  strut       | "uh"          | :vowel
+  comma       | "u"           | :vowel
   foot        | "uu"          | :vowel
   palm        | "ah"          | :vowel
   face        | "ay"          | :vowel
@@ -76,6 +77,7 @@ pub fn parse(respelling: Str) -> Sound {
   }
 
   [stressed_at] = stresses else fail BadRespelling { respelling }
+  if phonemes[stressed_at] == :comma { phonemes[stressed_at] = :strut }
   Sound { phonemes, stressed_at }
 }
 

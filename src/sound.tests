@@ -2,7 +2,7 @@ test "a respelling gives the syllables and the stress" {
   expect parse("thred").rhythm() == Rhythm { syllables: 1, stress: 0 }
   expect parse("THIM-bul").rhythm() == Rhythm { syllables: 2, stress: 0 }
   expect parse("bu-RO-mi-tur").rhythm() == Rhythm { syllables: 4, stress: 1 }
-  expect parse("shan-du-LEER").phonemes == [:sh, :trap, :n, :d, :strut, :l, :near]
+  expect parse("shan-du-LEER").phonemes == [:sh, :trap, :n, :d, :comma, :l, :near]
 }
 
 test "a respelling needs known sounds, one vowel in each syllable, and one stress" {
@@ -22,6 +22,8 @@ test "echoes are the ones that an ear would hear" {
   expect echoes_between("THIM-bul", "tin") == [:vowel]
   expect echoes_between("lu-PEL", "bel") == [:rhyme, :ending, :vowel]
   expect echoes_between("lu-PEL", "LAY-bul") == [:opening]
+  expect echoes_between("THIM-bul", "gul") == []
+  expect echoes_between("u-PREN-tis", "uhm-BRE-lu") == [:vowel]
   expect echoes_between("BU-tun", "TUR-bin") == []
 }
 

@@ -1,5 +1,5 @@
 import ./comparing
-import ./sound { Rhythm }
+import ./sound { Echo, Rhythm }
 
 // Counted by ear, and not from the word lists: the syllables, and how many precede the strongest.
 const rhythms: List<(Str, Int, Int)> = [
@@ -66,4 +66,49 @@ test "a mistake in a passage is refused" {
   expect parse("offer: use\ntitle: a\nlead-in: b\nword: xyzzy") fails BadPassage.unknown_word(
     "xyzzy"
   )
+}
+
+fn echoing(lost: Word, echo: Echo) -> List<Word> {
+  vocabulary.words.filter(other => other != lost and lost.sound.echoes(other.sound, echo))
+}
+
+// Checked by ear. The other lost words have no rhymes among hers.
+const rhymes: Map<Text, Text> = Map.of_pairs([
+  ("thimble", "cymbal nimble symbol"),
+  (
+    "barometer",
+    "anemometer chronometer hygrometer kilometre manometer odometer pedometer speedometer thermometer",
+  ),
+  ("lapel", "bell gazelle hotel repel sell shell tell"),
+  (
+    "chandelier",
+    "beer career cavalier clear deer ear engineer fear gondolier hear puppeteer revers souvenir sphere year",
+  ),
+  ("confetti", "spaghetti"),
+])
+
+test "whatever she swears is a rhyme is one" {
+  for passage in passages {
+    sworn = echoing(passage.lost.word, :rhyme).map(word => word.spelling).sorted().join(" ")
+    expect sworn == (rhymes.get(passage.lost.word.spelling) else "")
+  }
+}
+
+// The ways in which English spells each lost word's first sound.
+table openings(spelling: Str) -> Str {
+  "thimble"    => "th"
+  "apprentice" => "a original"
+  "chandelier" => "sh ch sugar"
+  "heirloom"   => "air aer heir"
+  "confetti" or "kaleidoscope" or "chrysanthemum" or "cataract" => "c k q"
+  else         => spelling.first_bytes(1)
+}
+
+test "a word that she says starts the same way is spelled as if it does" {
+  for passage in passages {
+    starts = openings(passage.lost.word.spelling).words().list()
+    odd = echoing(passage.lost.word, :opening)
+      .filter(word => not starts.any(start => word.spelling.starts_with(start)))
+    expect odd.map(word => word.spelling) == []
+  }
 }

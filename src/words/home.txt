@@ -68,7 +68,7 @@ net net rope fish water
 harness HAR-nis rope fasten protect
 pole pohl push long wood
 stick stik tree long wood
-umbrella um-BRE-lu weather protect cloth fold
+umbrella uhm-BRE-lu weather protect cloth fold
 parasol PA-ru-sol light protect cloth silk
 pen pen writing hand
 pencil PEN-sul writing hand wood
