@@ -1,3 +1,6 @@
+import ./comparing
+import ./vocabulary { Channel }
+
 fn Visit.say(edit self, line: Str) -> Text { script.lay_out(@hear(line)).words().list().join(" ") }
 
 test "the word earns the rest of the passage, and the next one begins" {
@@ -45,4 +48,36 @@ test "chatting alone gets every word to its last letter, and never says it" {
   }
 
   expect visit.is_over()
+}
+
+type Move = guess(u16) | near_guess(u8, Channel) | line(Text) | chat | notes | the_word
+
+fn Visit.line_for(self, move: Move) -> Text {
+  target = @search.lost.word
+  match move {
+    :guess(pick) => vocabulary.words[Int(pick) % vocabulary.words.size].spelling
+    :near_guess(pick, channel) => {
+      near = vocabulary.words.filter(word => comparing.warmth(target, word, channel) == :near)
+      near[Int(pick) % near.size].spelling
+    }
+    :line(text) => text
+    :chat => "/chat"
+    :notes => "/notes"
+    :the_word => target.spelling
+  }
+}
+
+type Position = Int where 0 <= it < 15
+
+test "whatever is typed, she doesn't say the word before the player does" (
+  start: Position,
+  moves: List<Move>,
+) {
+  var visit = Visit(story.passages, start)
+  for move in moves.first_items(12) {
+    if visit.is_over() { return }
+    (sought, found_before) = (copy visit.search.lost.word.spelling, visit.words_found)
+    reply = visit.say(visit.line_for(move))
+    expect reply.lower_ascii().contains(sought) == (visit.words_found > found_before)
+  }
 }

@@ -1,6 +1,7 @@
 #!/bin/sh
 # Plays the built program, $PROGRAM. It runs in an empty folder.
 set -eu
+project=$(dirname "$0")/..
 
 expect_text() {
   tr -s ' \n' ' ' < out | grep -qF -- "$1" || { echo "expected '$1', but got: $(tail -n 20 out)"; exit 1; }
@@ -22,3 +23,9 @@ expect_text 'word 2 of'
 } | "$PROGRAM" > out
 expect_text "not a word I keep in stock"
 expect_text 'THIMBLE!'
+
+# Every other word that she knows, in one search, and then the notes on them all.
+cat "$project"/src/words/*.txt | grep '^[a-z]' | sed 's,[ /].*,,' | grep -vx thimble > guesses
+echo /notes | cat guesses - | "$PROGRAM" > out
+expect_text 'Warm in meaning, nearest first: NEEDLE'
+if grep -i thimble out; then echo 'she gave the word away'; exit 1; fi
