@@ -79,8 +79,10 @@ fn without_padding(words: [Text]) -> List<Text> {
   words.filter(word => not padding.words().has(word))
 }
 
-// Allows one wrong letter for every four in the word.
+// Allows one wrong letter for every four in the word, or anything after two thirds of it.
 fn is_misspelling(typed: Str, spelling: Str) -> Bool {
+  if 3 * typed.common_prefix(spelling).size >= 2 * spelling.size { return true }
+
   allowed = spelling.size / 4
   (typed.size - spelling.size).abs() <= allowed
     and edits.distance(typed.bytes, spelling.bytes, 1, (a, b) => if a == b { 0 } else { 1 })

@@ -76,7 +76,7 @@ pub fn Visit.hear(edit self, line: Str) -> List<Line> {
       voice.reaction(guess, reaction, @search.distractions, edit @phrasing)
     }
     :command(command) => @obey(command)
-    :misspelling => [:speech("Oh! That's very nearly how it's spelled. Try it again.")]
+    :misspelling => [:speech("Oh! That's got most of its letters. Try it another way.")]
     :unknown_word => [:speech(voice.unknown_word(edit @phrasing))]
     :several_words => [:speech("One word at a time, love, or I'll drop the lot.")]
     :unknown_command | :nothing => [shop.reminder()]
