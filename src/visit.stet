@@ -69,6 +69,17 @@ pub fn Visit.hear(edit self, line: Str) -> List<Line> {
 
   claim @passages == old @passages
 
+  // Until then no clue is lost, and only a change of subject shifts what's stuck.
+  claim if @words_found == old @words_found {
+    every clue in old @search.clues { @search.clues.has(clue) }
+  }
+
+  claim match hearing.interpret(line, old @search.lost.word) {
+    :the_word => true
+    :command(:chat) => @search.distractions.is_empty()
+    else => every stuck in old @search.distractions { @search.distractions.has(stuck) }
+  }
+
   match hearing.interpret(line, @search.lost.word) {
     :the_word => @recover_word()
     :guess(guess) => {
