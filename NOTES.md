@@ -16,3 +16,18 @@
 5. A word that gets stuck stays stuck until the subject changes, and no longer.
 6. She never gives the word away, and I never lose a clue that I've earned.
 7. I can't reach a dead end: there's always a way to get more help, up to the word's last letter.
+
+## Other rules
+- She recognizes the word anywhere in a line, in any case, with an ending, or in a listed
+  misspelling. She says so if a word that she doesn't know is within one letter in four of it, or
+  starts with two thirds of it.
+- Otherwise a line is one guess. "Is it a" and the like are ignored, and several words are refused.
+- A guess releases one clue at most. Repeating one changes nothing, even after a chat.
+- One word can be stuck in meaning, and one in sound. Her own wrong word sticks if it's said back.
+- A chat brings back every clue that was held back. If there are none, it brings the next of: the
+  rhythm, a wrong word, each recollection, the number of letters, and then the letters one by one.
+- She compares a guess with the best earlier one, in each way in which it's at least warm. Two that
+  are within 5 points in 100 count as level.
+- Without a slash, `chat`, `hint`, `change the subject`, `help`, `?`, `quit`, `exit` and `goodbye`
+  are still commands.
+- Nothing is saved, and nothing is random. The count of secrets is for this visit alone.
