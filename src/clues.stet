@@ -45,7 +45,7 @@ pub fn LostWord.stirred_by(self, guess: Word, channel: Channel, known: [Clue]) -
       clue = Clue.recollection(recollection)
       if guess.meaning.has(recollection.sense) and not known.has(clue) { return clue }
     }
-    :sound => if comparing.warmth(@word, guess, :sound) != :cold {
+    :sound => if comparing.warmth(self, guess, :sound) != :cold {
       for echo in Echo.all {
         if @word.sound.echoes(guess.sound, echo) and not known.any(clue => clue.tells(echo)) {
           return :echo(echo, guess)

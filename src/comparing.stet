@@ -1,18 +1,24 @@
 // How she weighs one guess against another.
+import ./clues { LostWord }
 import ./vocabulary { Channel, Word }
+
+// How near a guess is to the lost word. All that she and the notes say of nearness comes from this.
+pub fn closeness(lost: LostWord, guess: Word, channel: Channel) -> Int {
+  lost.word.closeness(guess, channel)
+}
 
 pub type Warmth = cold | warm | near
 
 // Any two words have a little of their sound in common, so sound needs more to count as warm.
-table warmth_of(channel: Channel, closeness: Int) -> Warmth {
+table warmth_of(channel: Channel, points: Int) -> Warmth {
   _        | 45..=100 => :near
   :meaning | 20..=44  => :warm
   :sound   | 28..=44  => :warm
   _        | _        => :cold
 }
 
-pub fn warmth(target: Word, guess: Word, channel: Channel) -> Warmth {
-  warmth_of(channel, target.closeness(guess, channel))
+pub fn warmth(lost: LostWord, guess: Word, channel: Channel) -> Warmth {
+  warmth_of(channel, closeness(lost, guess, channel))
 }
 
 // She doesn't choose between two words whose closeness differs by less than this.
@@ -23,9 +29,9 @@ pub type Verdict = nearer | level | farther
 
 pub data Comparison { channel: Channel, guess: Word, verdict: Verdict, rival: Word }
 
-pub spec fn is_fair(comparison: Comparison, target: Word) -> Bool {
-  of_guess = target.closeness(comparison.guess, comparison.channel)
-  of_rival = target.closeness(comparison.rival, comparison.channel)
+pub spec fn is_fair(comparison: Comparison, lost: LostWord) -> Bool {
+  of_guess = closeness(lost, comparison.guess, comparison.channel)
+  of_rival = closeness(lost, comparison.rival, comparison.channel)
   match comparison.verdict {
     :nearer => of_guess > of_rival
     :level => -5 < of_guess - of_rival < 5
@@ -33,11 +39,11 @@ pub spec fn is_fair(comparison: Comparison, target: Word) -> Bool {
   }
 }
 
-pub fn compare(target: Word, guess: Word, rival: Word, channel: Channel) -> Comparison {
-  claim is_fair(result, target)
+pub fn compare(lost: LostWord, guess: Word, rival: Word, channel: Channel) -> Comparison {
+  claim is_fair(result, lost)
   claim result.guess == guess and result.rival == rival and result.channel == channel
 
-  lead = target.closeness(guess, channel) - target.closeness(rival, channel)
+  lead = closeness(lost, guess, channel) - closeness(lost, rival, channel)
   verdict: Verdict = if lead >= smallest_difference {
     :nearer
   } else if lead <= -smallest_difference {
@@ -50,15 +56,15 @@ pub fn compare(target: Word, guess: Word, rival: Word, channel: Channel) -> Comp
 }
 
 // Compares a guess with the nearest of the earlier ones, in each way in which it isn't cold.
-pub fn with_the_best(target: Word, guess: Word, earlier: [Word]) -> List<Comparison> {
-  claim every comparison in result { is_fair(comparison, target) and comparison.guess == guess }
+pub fn with_the_best(lost: LostWord, guess: Word, earlier: [Word]) -> List<Comparison> {
+  claim every comparison in result { is_fair(comparison, lost) and comparison.guess == guess }
 
   rivals = earlier.filter(other => other.spelling != guess.spelling)
   var comparisons = List<Comparison>()
   for channel in Channel.all {
-    if warmth(target, guess, channel) == :cold { continue }
-    if rivals.max_by(rival => target.closeness(rival, channel)) is some(best) {
-      comparisons.push(compare(target, guess, best, channel))
+    if warmth(lost, guess, channel) == :cold { continue }
+    if rivals.max_by(rival => closeness(lost, rival, channel)) is some(best) {
+      comparisons.push(compare(lost, guess, best, channel))
     }
   }
 
@@ -66,12 +72,12 @@ pub fn with_the_best(target: Word, guess: Word, earlier: [Word]) -> List<Compari
 }
 
 // Returns the guesses that aren't cold, nearest first.
-pub fn ranked(target: Word, guesses: [Word], channel: Channel) -> List<Word> {
+pub fn ranked(lost: LostWord, guesses: [Word], channel: Channel) -> List<Word> {
   claim every at in 1..result.size {
-    target.closeness(result[at - 1], channel) >= target.closeness(result[at], channel)
+    closeness(lost, result[at - 1], channel) >= closeness(lost, result[at], channel)
   }
 
   guesses
-    .filter(guess => warmth(target, guess, channel) != :cold)
-    .sorted_by(guess => -target.closeness(guess, channel))
+    .filter(guess => warmth(lost, guess, channel) != :cold)
+    .sorted_by(guess => -closeness(lost, guess, channel))
 }

@@ -1,7 +1,8 @@
-import ./samples { word }
+import ./clues { Recollection }
+import ./samples { thimble, word }
 
 fn verdicts(guess: Str, earlier: [Str]) -> List<Text> {
-  with_the_best(word("thimble"), word(guess), earlier.map(spelling => word(spelling)))
+  with_the_best(thimble(), word(guess), earlier.map(spelling => word(spelling)))
     .map(it_is => "{it_is.channel.name}: {it_is.verdict.name} {it_is.rival.spelling}")
 }
 
@@ -20,16 +21,22 @@ test "there's nothing to say of a first guess, or a cold one" {
 
 test "the ranking leaves out cold guesses, and has the nearest first" {
   guesses = ["glove", "cow", "nimble", "needle"].map(spelling => word(spelling))
-  expect ranked(word("thimble"), guesses, :meaning) == [word("needle"), word("glove")]
-  expect ranked(word("thimble"), guesses, :sound) == [word("nimble"), word("needle")]
+  expect ranked(thimble(), guesses, :meaning) == [word("needle"), word("glove")]
+  expect ranked(thimble(), guesses, :sound) == [word("nimble"), word("needle")]
 }
 
 test "she never contradicts herself" (picks: [u16; 4], channel: Channel) {
   chosen = picks.map(pick => vocabulary.words[Int(pick) % vocabulary.words.size])
   [target, a, b, c] = chosen else panic("four words")
-  a_to_b = compare(target, a, b, channel).verdict
-  expect (a_to_b == :nearer) == (compare(target, b, a, channel).verdict == :farther)
-  if a_to_b == :nearer and compare(target, b, c, channel).verdict == :nearer {
-    expect compare(target, a, c, channel).verdict == :nearer
+  lost = LostWord {
+    word: target,
+    wrong_word: word(if target.spelling == "cow" { "pig" } else { "cow" }),
+    recollections: [Recollection { sense: target.meaning.senses[0], text: "" }],
+  }
+
+  a_to_b = compare(lost, a, b, channel).verdict
+  expect (a_to_b == :nearer) == (compare(lost, b, a, channel).verdict == :farther)
+  if a_to_b == :nearer and compare(lost, b, c, channel).verdict == :nearer {
+    expect compare(lost, a, c, channel).verdict == :nearer
   }
 }

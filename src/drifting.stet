@@ -1,4 +1,5 @@
 // Where her mind goes from a guess that's no help in itself.
+import ./clues { LostWord }
 import ./comparing { Comparison }
 import ./vocabulary { Channel, Word }
 
@@ -9,18 +10,18 @@ const reach = 6
 pub data Drift { stirred: List<Word>, lead: Comparison? }
 
 // She names one neighbour in each open channel: the one that pulls hardest toward the lost word.
-pub fn from(guess: Word, target: Word, tried: [Word], open_channels: [Channel]) -> Drift {
-  claim every word in result.stirred { word.spelling != target.spelling }
-  claim if result.lead is some(lead) { comparing.is_fair(lead, target) }
+pub fn from(guess: Word, lost: LostWord, tried: [Word], open_channels: [Channel]) -> Drift {
+  claim every word in result.stirred { word.spelling != lost.word.spelling }
+  claim if result.lead is some(lead) { comparing.is_fair(lead, lost) }
 
   var stirred = List<Word>()
   for channel in open_channels {
     untried = neighbours(guess, channel).filter(word => not tried.has(word))
-    sayable = untried.filter(word => word.spelling != target.spelling)
-    if sayable.max_by(word => pull(target, word)) is some(word) { stirred.push_unique(word) }
+    sayable = untried.filter(word => word.spelling != lost.word.spelling)
+    if sayable.max_by(word => pull(lost, word)) is some(word) { stirred.push_unique(word) }
   }
 
-  Drift { lead: find_lead(guess, target, stirred), stirred }
+  Drift { lead: find_lead(guess, lost, stirred), stirred }
 }
 
 fn neighbours(word: Word, channel: Channel) -> List<Word> {
@@ -33,17 +34,17 @@ fn neighbours(word: Word, channel: Channel) -> List<Word> {
   scored.first_items(reach).map(((_, position)) => copy vocabulary.words[position])
 }
 
-fn pull(target: Word, word: Word) -> Int {
-  max(target.closeness(word, :meaning), target.closeness(word, :sound))
+fn pull(lost: LostWord, word: Word) -> Int {
+  max(comparing.closeness(lost, word, :meaning), comparing.closeness(lost, word, :sound))
 }
 
-fn find_lead(guess: Word, target: Word, stirred: [Word]) -> Comparison? {
-  claim if result is some(lead) { comparing.is_fair(lead, target) and lead.verdict == :nearer }
+fn find_lead(guess: Word, lost: LostWord, stirred: [Word]) -> Comparison? {
+  claim if result is some(lead) { comparing.is_fair(lead, lost) and lead.verdict == :nearer }
 
   for word in stirred {
     for channel in Channel.all {
-      comparison = comparing.compare(target, word, guess, channel)
-      if comparison.verdict == :nearer and comparing.warmth(target, word, channel) == :near {
+      comparison = comparing.compare(lost, word, guess, channel)
+      if comparison.verdict == :nearer and comparing.warmth(lost, word, channel) == :near {
         return comparison
       }
     }

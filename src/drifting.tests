@@ -1,7 +1,7 @@
-import ./samples { word }
+import ./samples { thimble, word }
 
 fn stirred_by(guess: Str, tried: [Str] = [], channels: [Channel] = Channel.all) -> List<Text> {
-  drift = from(word(guess), word("thimble"), tried.map(spelling => word(spelling)), channels)
+  drift = from(word(guess), thimble(), tried.map(spelling => word(spelling)), channels)
   drift.stirred.map(stirred => stirred.spelling)
 }
 
@@ -18,7 +18,7 @@ test "she names neither the lost word nor one that's been tried" {
 }
 
 test "a stirred word that's near the lost one is a lead" {
-  lead = from(word("beetle"), word("thimble"), [], Channel.all).lead else panic("a lead")
+  lead = from(word("beetle"), thimble(), [], Channel.all).lead else panic("a lead")
   expect (lead.guess.spelling, lead.channel) == ("bubble", :sound)
-  expect from(word("cow"), word("thimble"), [], Channel.all).lead is none
+  expect from(word("cow"), thimble(), [], Channel.all).lead is none
 }

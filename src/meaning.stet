@@ -38,7 +38,7 @@ fn weight(sense: Str) -> Int {
   weights.get(sense) else panic("a meaning has only listed senses")
 }
 
-pub type Meaning { senses: List<Text> } where not senses.is_empty()
+pub type Meaning { pub readonly senses: List<Text> } where not senses.is_empty()
 
 pub type BadMeaning = no_senses | unknown_sense(Text)
 

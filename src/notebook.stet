@@ -8,14 +8,14 @@ import ./voice
 pub fn pages(search: Search) -> List<Line> {
   var notes = List<Text>()
   for channel in Channel.all {
-    ranked = comparing.ranked(search.lost.word, search.guesses, channel)
+    ranked = comparing.ranked(search.lost, search.guesses, channel)
     if not ranked.is_empty() {
       notes.push("Warm in {channel.name}, nearest first: {listed(ranked)}.")
     }
   }
 
   cold = search.guesses.filter(guess => {
-    Channel.all.all(channel => comparing.warmth(search.lost.word, guess, channel) == :cold)
+    Channel.all.all(channel => comparing.warmth(search.lost, guess, channel) == :cold)
   })
 
   if not cold.is_empty() { notes.push("Cold: {listed(cold)}.") }

@@ -51,15 +51,15 @@ pub data Reaction { effect: Effect, comparisons: List<Comparison> }
 pub fn Search.consider(edit self, guess: Word) -> Reaction {
   require guess.spelling != @lost.word.spelling
   claim if result.effect is :released(clue) { clues.is_true(clue, @lost.word) }
-  claim every comparison in result.comparisons { comparing.is_fair(comparison, @lost.word) }
+  claim every comparison in result.comparisons { comparing.is_fair(comparison, @lost) }
   claim if result.effect is :drifted(drift) and drift.lead is some(lead) {
-    comparing.is_fair(lead, @lost.word)
+    comparing.is_fair(lead, @lost)
   }
 
   claim every distraction in old @distractions { @distractions.has(distraction) }
 
   effect = @effect_of(guess)
-  comparisons = comparing.with_the_best(@lost.word, guess, @guesses)
+  comparisons = comparing.with_the_best(@lost, guess, @guesses)
   @guesses.push_unique(guess)
   match effect {
     :released(clue) => @clues.push(clue)
@@ -92,11 +92,11 @@ fn Search.effect_of(self, guess: Word) -> Effect {
   }
 
   for channel in channels {
-    if comparing.warmth(@lost.word, guess, channel) == :near { return @lodging(guess, channel) }
+    if comparing.warmth(@lost, guess, channel) == :near { return @lodging(guess, channel) }
   }
 
   open_channels = Channel.all.filter(channel => @distraction_in(channel) is none)
-  :drifted(drifting.from(guess, @lost.word, @guesses, open_channels))
+  :drifted(drifting.from(guess, @lost, @guesses, open_channels))
 }
 
 fn Search.channels_nearest_first(self, guess: Word) -> [Channel; 2] {

@@ -49,7 +49,7 @@ test "no other word of hers is taken for a lost one, or has one inside it" {
 
 test "her wrong words really do sound like the right ones" {
   for passage in passages {
-    expect comparing.warmth(passage.lost.word, passage.lost.wrong_word, :sound) == :near
+    expect comparing.warmth(passage.lost, passage.lost.wrong_word, :sound) == :near
   }
 }
 

@@ -53,17 +53,17 @@ test "chatting alone gets every word to its last letter, and never says it" {
 type Move = guess(u16) | near_guess(u8, Channel) | line(Text) | chat | notes | the_word
 
 fn Visit.line_for(self, move: Move) -> Text {
-  target = @search.lost.word
+  lost = @search.lost
   match move {
     :guess(pick) => vocabulary.words[Int(pick) % vocabulary.words.size].spelling
     :near_guess(pick, channel) => {
-      near = vocabulary.words.filter(word => comparing.warmth(target, word, channel) == :near)
+      near = vocabulary.words.filter(word => comparing.warmth(lost, word, channel) == :near)
       near[Int(pick) % near.size].spelling
     }
     :line(text) => text
     :chat => "/chat"
     :notes => "/notes"
-    :the_word => target.spelling
+    :the_word => lost.word.spelling
   }
 }
 
