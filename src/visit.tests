@@ -50,6 +50,30 @@ test "chatting alone gets every word to its last letter, and never says it" {
   expect visit.is_over()
 }
 
+// Returns her reply to each of the typed words, in a fresh search for `sought`.
+fn replies(sought: Str, typed: Str) -> List<Text> {
+  position = story.passages.find_where(passage => passage.lost.word.spelling == sought)
+    else panic("a word that she loses")
+  var visit = Visit(story.passages, position)
+  typed.words().map(line => visit.say(line))
+}
+
+test "naming what a recollection is about jogs her, and is noted as warm" {
+  said = replies("thimble", "hollow small cow /notes")
+  expect said[0].contains("It was hollow. Grandad took his rum in it, once.")
+  expect said[1].contains("You could have lost it in an egg cup.")
+  expect said[2].ends_with("no, nothing's coming.\"")
+  expect said[3].contains("Warm in meaning, nearest first: HOLLOW, SMALL.")
+  expect said[3].contains("Cold: COW.")
+}
+
+test "the notes don't call a guess cold after it earned a clue" {
+  said = replies("lapel", "crease /notes")
+  expect said[0].contains("It's where the cloth turns back on itself.")
+  expect said[1].contains("Warm in meaning, nearest first: CREASE.")
+  expect not said[1].contains("Cold:")
+}
+
 type Move = guess(u16) | near_guess(u8, Channel) | line(Text) | chat | notes | the_word
 
 fn Visit.line_for(self, move: Move) -> Text {
