@@ -21,6 +21,10 @@ pub type Clue =
   | letter_count(Int)
   | first_letters(Text)
 
+pub spec fn channel_of(clue: Clue) -> Channel {
+  if clue is :recollection(_) { :meaning } else { :sound }
+}
+
 // Also rules out the clues that would say the word itself.
 pub spec fn is_true(clue: Clue, word: Word) -> Bool {
   match clue {
@@ -39,6 +43,7 @@ pub spec fn is_true(clue: Clue, word: Word) -> Bool {
 pub fn LostWord.stirred_by(self, guess: Word, channel: Channel, known: [Clue]) -> Clue? {
   require guess.spelling != @word.spelling
   claim if result is some(clue) { is_true(clue, @word) and not known.has(clue) }
+  claim if result is some(clue) { comparing.warmth(self, guess, channel_of(clue)) != :cold }
 
   match channel {
     :meaning => for recollection in @recollections {

@@ -39,6 +39,14 @@ pub spec fn is_fair(comparison: Comparison, lost: LostWord) -> Bool {
   }
 }
 
+// The notes have a cold guess below every warm one, and so must she. In sound, two guesses that
+// are just either side of the line can be level.
+pub proof fn warm_beats_cold(lost: LostWord, warm: Word, cold: Word, channel: Channel) {
+  require warmth(lost, warm, channel) != :cold and warmth(lost, cold, channel) == :cold
+  claim closeness(lost, warm, channel) > closeness(lost, cold, channel)
+  claim if channel == :meaning { compare(lost, warm, cold, channel).verdict == :nearer }
+}
+
 pub fn compare(lost: LostWord, guess: Word, rival: Word, channel: Channel) -> Comparison {
   claim is_fair(result, lost)
   claim result.guess == guess and result.rival == rival and result.channel == channel
@@ -73,6 +81,7 @@ pub fn with_the_best(lost: LostWord, guess: Word, earlier: [Word]) -> List<Compa
 
 // Returns the guesses that aren't cold, nearest first.
 pub fn ranked(lost: LostWord, guesses: [Word], channel: Channel) -> List<Word> {
+  claim every guess in guesses { result.has(guess) == (warmth(lost, guess, channel) != :cold) }
   claim every at in 1..result.size {
     closeness(lost, result[at - 1], channel) >= closeness(lost, result[at], channel)
   }

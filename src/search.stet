@@ -56,6 +56,15 @@ pub fn Search.consider(edit self, guess: Word) -> Reaction {
     comparing.is_fair(lead, @lost)
   }
 
+  // A guess that stirs a clue is warm in that clue's way, and a cold one only sets her wandering.
+  claim match result.effect {
+    :released(clue) | :held_back(clue, _) =>
+      comparing.warmth(@lost, guess, clues.channel_of(clue)) != :cold
+    :lodged(stuck) | :crowded_out(stuck) =>
+      comparing.warmth(@lost, guess, stuck.channel) == :near or guess == @lost.wrong_word
+    :drifted(_) | :repeated => true
+  }
+
   claim every distraction in old @distractions { @distractions.has(distraction) }
 
   effect = @effect_of(guess)
