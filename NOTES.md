@@ -7,6 +7,9 @@
 - Whose accent? Hers, which is northern English with every written R sounded. The missing words
   have the same syllables and stress in British and American speech.
 - Must every guess release a clue or lodge? Here a near one does. A far one stirs up other words.
+- Does "little to choose" disagree with notes that have one guess warm and the other cold? In
+  meaning she never says it of such a pair. In sound she can, if they're just either side of the
+  line, since nearness in sound is to stay as it is.
 
 ## Rules that must always hold
 1. The word I'm looking for doesn't change until I've found it.
@@ -16,6 +19,9 @@
 5. A word that gets stuck stays stuck until the subject changes, and no longer.
 6. She never gives the word away, and I never lose a clue that I've earned.
 7. I can't reach a dead end: there's always a way to get more help, up to the word's last letter.
+8. My notes never call a guess cold if it stirred a clue, and never disagree with a comparison that
+   she made. A guess that releases a clue, or stirs one that's held back, is warm in that clue's way.
+9. A cold guess only sets her mind wandering, and is never nearer than one that's warm in that way.
 
 ## Other rules
 - She recognizes the word anywhere in a line, in any case, with an ending, or in a listed

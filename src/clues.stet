@@ -6,6 +6,8 @@ import ./vocabulary { Channel, Word }
 // Something that she knows about the thing itself. Any word with this sense can remind her of it.
 pub data Recollection { sense: Text, text: Text }
 
+pub fn Recollection.is_stirred_by(self, guess: Word) -> Bool { guess.meaning.has(@sense) }
+
 // `wrong_word` is one that she keeps reaching for instead.
 pub data LostWord { word: Word, wrong_word: Word, recollections: List<Recollection> }
   where not word.spelling.is_empty()
@@ -45,12 +47,20 @@ pub fn LostWord.stirred_by(self, guess: Word, channel: Channel, known: [Clue]) -
   claim if result is some(clue) { is_true(clue, @word) and not known.has(clue) }
   claim if result is some(clue) { comparing.warmth(self, guess, channel_of(clue)) != :cold }
 
+  // However little else it shares, a guess with a recollection's sense always jogs her.
+  claim if channel == :meaning and result is none {
+    every recollection in @recollections {
+      if guess.meaning.has(recollection.sense) { known.has(:recollection(recollection)) }
+    }
+  }
+
+  if comparing.warmth(self, guess, channel) == :cold { return none }
   match channel {
     :meaning => for recollection in @recollections {
       clue = Clue.recollection(recollection)
-      if guess.meaning.has(recollection.sense) and not known.has(clue) { return clue }
+      if recollection.is_stirred_by(guess) and not known.has(clue) { return clue }
     }
-    :sound => if comparing.warmth(self, guess, :sound) != :cold {
+    :sound => {
       for echo in Echo.all {
         if @word.sound.echoes(guess.sound, echo) and not known.any(clue => clue.tells(echo)) {
           return :echo(echo, guess)

@@ -2,27 +2,42 @@
 import ./clues { LostWord }
 import ./vocabulary { Channel, Word }
 
+// She doesn't choose between two words whose closeness differs by less than this.
+const smallest_difference = 5
+
+const least_near = 45
+
+// Any two words have a little of their sound in common, so sound needs more to count as warm.
+table least_warm(channel: Channel) -> Int {
+  :meaning => 20
+  :sound   => 28
+}
+
 // How near a guess is to the lost word. All that she and the notes say of nearness comes from this.
 pub fn closeness(lost: LostWord, guess: Word, channel: Channel) -> Int {
-  lost.word.closeness(guess, channel)
+  match channel {
+    :meaning => closeness_in_meaning(lost, guess)
+    :sound => lost.word.closeness(guess, :sound)
+  }
+}
+
+// Guesses fall into bands, which are far enough apart that she always chooses between them.
+fn closeness_in_meaning(lost: LostWord, guess: Word) -> Int {
+  in_common = lost.word.closeness(guess, :meaning)
+  can_jog_her = lost.recollections.any(recollection => recollection.is_stirred_by(guess))
+  if can_jog_her or in_common >= least_warm(:meaning) {
+    max(in_common, least_warm(:meaning))
+  } else {
+    min(in_common, least_warm(:meaning) - smallest_difference)
+  }
 }
 
 pub type Warmth = cold | warm | near
 
-// Any two words have a little of their sound in common, so sound needs more to count as warm.
-table warmth_of(channel: Channel, points: Int) -> Warmth {
-  _        | 45..=100 => :near
-  :meaning | 20..=44  => :warm
-  :sound   | 28..=44  => :warm
-  _        | _        => :cold
-}
-
 pub fn warmth(lost: LostWord, guess: Word, channel: Channel) -> Warmth {
-  warmth_of(channel, closeness(lost, guess, channel))
+  points = closeness(lost, guess, channel)
+  if points >= least_near { :near } else if points >= least_warm(channel) { :warm } else { :cold }
 }
-
-// She doesn't choose between two words whose closeness differs by less than this.
-const smallest_difference = 5
 
 // How a guess stands to its rival.
 pub type Verdict = nearer | level | farther

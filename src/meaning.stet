@@ -55,8 +55,10 @@ pub fn of(senses: [Str]) -> Meaning {
 
 pub fn Meaning.has(self, sense: Str) -> Bool { @senses.any(own => own == sense) }
 
+pub type Percentage = Int where 0 <= it <= 100
+
 // Returns the percentage of the two meanings, by weight, that they have in common.
-pub fn closeness(a: Meaning, b: Meaning) -> Int {
+pub fn closeness(a: Meaning, b: Meaning) -> Percentage {
   in_common = a.senses.sum(sense => if b.has(sense) { weight(sense) } else { 0 })
   whole = a.senses.sum(sense => weight(sense)) + b.senses.sum(sense => weight(sense))
   200 * in_common / whole
