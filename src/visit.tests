@@ -74,6 +74,35 @@ test "the notes don't call a guess cold after it earned a clue" {
   expect not said[1].contains("Cold:")
 }
 
+test "she puts a word with a particular tie nearer than one of the same broad sort" {
+  (sought, typed, verdict) = each(
+    ("cataract", "eye cough", "COUGH isn't as near in meaning as EYE."),
+    ("thimble", "hammer finger", "FINGER is nearer in meaning than HAMMER."),
+    ("parachute", "shell balloon", "BALLOON is nearer in meaning than SHELL."),
+    ("lapel", "sock crease", "CREASE is nearer in meaning than SOCK."),
+    ("chandelier", "sofa ceiling", "CEILING is nearer in meaning than SOFA."),
+  )
+  expect replies(sought, typed)[1].contains(verdict)
+}
+
+test "the notes put a word with a particular tie first" {
+  (sought, typed, ranking) = each(
+    ("cataract", "retina measles /notes", "RETINA, MEASLES"),
+    ("parachute", "shell balloon /notes", "BALLOON, SHELL"),
+    ("lapel", "sock crease /notes", "CREASE, SOCK"),
+  )
+  notes = replies(sought, typed)[2]
+  expect notes.contains("Warm in meaning, nearest first: {ranking}.")
+  expect not notes.contains("Cold:")
+}
+
+test "a word with a particular tie jogs her after one of the same broad sort" {
+  expect replies("lapel", "sock crease")[1]
+    .contains("It's where the cloth turns back on itself. It should roll, never crease.")
+  expect replies("chandelier", "sofa ceiling")[1]
+    .contains("You had to tip your head back to see it.")
+}
+
 type Move = guess(u16) | near_guess(u8, Channel) | line(Text) | chat | notes | the_word
 
 fn Visit.line_for(self, move: Move) -> Text {
