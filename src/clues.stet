@@ -8,12 +8,20 @@ pub data Recollection { sense: Text, text: Text }
 
 pub fn Recollection.is_stirred_by(self, guess: Word) -> Bool { guess.meaning.has(@sense) }
 
-// `wrong_word` is one that she keeps reaching for instead.
-pub data LostWord { word: Word, wrong_word: Word, recollections: List<Recollection> }
+// `wrong_word` is one that she keeps reaching for instead. `ties` has the spellings of the words
+// that have a particular tie to the thing, and aren't just of the same broad sort.
+pub data LostWord {
+  word: Word,
+  wrong_word: Word,
+  recollections: List<Recollection>,
+  ties: List<Text>,
+}
   where not word.spelling.is_empty()
     and wrong_word.spelling != word.spelling
     and not recollections.is_empty()
     and recollections.all(recollection => word.meaning.has(recollection.sense))
+
+pub fn LostWord.is_tied_to(self, other: Word) -> Bool { @ties.has(other.spelling) }
 
 pub type Clue =
   | recollection(Recollection)

@@ -25,13 +25,14 @@ test "the ranking leaves out cold guesses, and has the nearest first" {
   expect ranked(thimble(), guesses, :sound) == [word("nimble"), word("needle")]
 }
 
-test "she never contradicts herself" (picks: [u16; 4], channel: Channel) {
+test "she never contradicts herself" (picks: [u16; 4], tied: List<u8>, channel: Channel) {
   chosen = picks.map(pick => vocabulary.words[Int(pick) % vocabulary.words.size])
   [target, a, b, c] = chosen else panic("four words")
   lost = LostWord {
     word: target,
     wrong_word: word(if target.spelling == "cow" { "pig" } else { "cow" }),
     recollections: [Recollection { sense: target.meaning.senses[0], text: "" }],
+    ties: tied.map(at => chosen[Int(at) % 4].spelling),
   }
 
   a_to_b = compare(lost, a, b, channel).verdict

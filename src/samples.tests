@@ -10,5 +10,10 @@ pub const sewing = Recollection { sense: "sewing", text: "It was for sewing." }
 pub const protect = Recollection { sense: "protect", text: "It kept her from harm." }
 
 pub fn thimble() -> LostWord {
-  LostWord { word: word("thimble"), wrong_word: word("cymbal"), recollections: [sewing, protect] }
+  LostWord {
+    word: word("thimble"),
+    wrong_word: word("cymbal"),
+    recollections: [sewing, protect],
+    ties: ["needle", "finger"],
+  }
 }

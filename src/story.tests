@@ -68,6 +68,12 @@ test "a mistake in a passage is refused" {
   )
 }
 
+test "a passage needs ties, and only to words that she knows" {
+  expect parse_ties(["tie for: sewing pins", "word: cow", "tie like: cup"]) == ["sew", "pin", "cup"]
+  expect parse_ties([each("word: cow", "tie like cup")]) fails BadPassage.missing_field("tie")
+  expect parse_ties(["tie like: cup xyzzy"]) fails BadPassage.unknown_word("xyzzy")
+}
+
 fn echoing(lost: Word, echo: Echo) -> List<Word> {
   vocabulary.words.filter(other => other != lost and lost.sound.echoes(other.sound, echo))
 }
