@@ -62,6 +62,14 @@ pub proof fn warm_beats_cold(lost: LostWord, warm: Word, cold: Word, channel: Ch
   claim if channel == :meaning { compare(lost, warm, cold, channel).verdict == :nearer }
 }
 
+// A word with a particular tie is warm at least, and beats any without one, whichever came first.
+pub proof fn a_tie_beats_the_rest(lost: LostWord, tied: Word, other: Word) {
+  require lost.ties.has(tied.spelling) and not lost.ties.has(other.spelling)
+  claim warmth(lost, tied, :meaning) != :cold
+  claim compare(lost, tied, other, :meaning).verdict == :nearer
+  claim compare(lost, other, tied, :meaning).verdict == :farther
+}
+
 pub fn compare(lost: LostWord, guess: Word, rival: Word, channel: Channel) -> Comparison {
   claim is_fair(result, lost)
   claim result.guess == guess and result.rival == rival and result.channel == channel

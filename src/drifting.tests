@@ -1,4 +1,5 @@
 import ./samples { thimble, word }
+import ./story
 
 fn stirred_by(guess: Str, tried: [Str] = [], channels: [Channel] = Channel.all) -> List<Text> {
   drift = from(word(guess), thimble(), tried.map(spelling => word(spelling)), channels)
@@ -21,4 +22,27 @@ test "a stirred word that's near the lost one is a lead" {
   lead = from(word("beetle"), thimble(), [], Channel.all).lead else panic("a lead")
   expect (lead.guess.spelling, lead.channel) == ("bubble", :sound)
   expect from(word("cow"), thimble(), [], Channel.all).lead is none
+}
+
+test "her mind never passes over a word with a particular tie for one without" (pick: u16) {
+  guess = vocabulary.words[Int(pick) % vocabulary.words.size]
+  for passage in story.passages {
+    lost = passage.lost
+    for channel in Channel.all {
+      if neighbours(guess, channel).any(word => lost.is_tied_to(word)) {
+        expect lost.is_tied_to(from(guess, lost, [], [channel]).stirred[0])
+      }
+    }
+  }
+}
+
+test "of two stirred words, she follows up the one with a particular tie" (pick: u16) {
+  for passage in story.passages {
+    lost = passage.lost
+    tied = word(lost.ties[Int(pick) % lost.ties.size])
+    other = vocabulary.words[Int(pick) % vocabulary.words.size]
+    if lost.is_tied_to(other) { continue }
+    expect find_lead(word("cow"), lost, [other, tied])?.guess == tied
+    expect find_lead(word("cow"), lost, [tied, other])?.guess == tied
+  }
 }

@@ -61,6 +61,39 @@ test "each recollection can be reached by naming its sense" {
   }
 }
 
+// For each lost word, some with a particular tie to it, and some only of the same broad sort.
+const ties_and_sorts: List<(Str, Str, Str)> = [
+  ("thimble", "finger thumb sew needle silver", "tool hammer spanner saw spoon"),
+  ("barometer", "weather storm pressure mercury wall", "ruler speedometer scales stopwatch"),
+  ("parachute", "balloon silk jump umbrella pilot", "shell tank gun rocket helicopter"),
+  ("apprentice", "learn trade master workshop trainee", "person uncle lawyer soldier baby"),
+  ("mannequin", "window shop clothes display dummy", "gnome gargoyle snowman robot"),
+  ("lapel", "crease collar jacket buttonhole poppy", "sock trousers hat skirt shoe"),
+  ("ventriloquist", "dummy voice lip puppet stage", "juggler dancer acrobat lawyer"),
+  ("chandelier", "ceiling crystal light candle ballroom", "sofa table wardrobe cabinet"),
+  ("metronome", "beat tempo tick pendulum piano", "ruler thermometer speedometer abacus"),
+  ("confetti", "wedding bride paper throw rice", "flag globe fountain crucifix"),
+  ("kaleidoscope", "mirror pattern colour tube telescope", "yoyo teddy ball spanner"),
+  ("gondola", "venice canal gondolier oar punt", "bus limousine submarine trawler"),
+  ("chrysanthemum", "petal vase autumn japan dahlia", "oak cactus fern tulip daffodil"),
+  ("cataract", "eye retina lens cloudy blurry", "cough measles flu arthritis illness"),
+  ("heirloom", "family inherit ancestor will keepsake", "trophy prize fortune investment"),
+]
+
+test "for every lost word, a particular tie is warm, and nearer than the same broad sort" {
+  for at, passage in passages {
+    (spelling, ties, same_sort) = ties_and_sorts[at]
+    expect spelling == passage.lost.word.spelling
+    for tied in ties.words().map(typed => known_word(typed)) {
+      expect comparing.warmth(passage.lost, tied, :meaning) != :cold
+      for other in same_sort.words().map(typed => known_word(typed)) {
+        expect comparing.compare(passage.lost, tied, other, :meaning).verdict == :nearer
+        expect comparing.ranked(passage.lost, [other, tied], :meaning)[0] == tied
+      }
+    }
+  }
+}
+
 test "a mistake in a passage is refused" {
   expect parse("offer: use") fails BadPassage.missing_field("title")
   expect parse("offer: use\ntitle: a\nlead-in: b\nword: xyzzy") fails BadPassage.unknown_word(
