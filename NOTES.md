@@ -2,8 +2,11 @@
 
 ## Open questions
 - What is "real closeness"? Here it's measured from her hand-written vocabulary, which gives each
-  word a pronunciation and a set of senses. She never compares a word that isn't in it, since
-  she'd be making the answer up.
+  word a pronunciation and a set of senses, and from the particular ties that each passage lists. She
+  never compares a word that isn't in it, since she'd be making the answer up.
+- Should a particular tie decide what gets stuck? Here it doesn't. A guess is near enough to stick
+  if it shares about half of the word's senses or sound. So FLU can stick in place of CATARACT,
+  while EYE, which she ranks nearer, can't.
 - Whose accent? Hers, which is northern English with every written R sounded. The missing words
   have the same syllables and stress in British and American speech.
 - Must every guess release a clue or lodge? Here a near one does. A far one stirs up other words.
@@ -22,6 +25,8 @@
 8. My notes never call a guess cold if it stirred a clue, and never disagree with a comparison that
    she made. A guess that releases a clue, or stirs one that's held back, is warm in that clue's way.
 9. A cold guess only sets her mind wandering, and is never nearer than one that's warm in that way.
+10. A word with a particular tie to the lost thing is warm in meaning, and nearer than one that's
+    only of the same broad sort: after a guess, when her mind wanders, and in my notes.
 
 ## Other rules
 - She recognizes the word anywhere in a line, in any case, with an ending, or in a listed
@@ -33,7 +38,9 @@
 - A chat brings back every clue that was held back. If there are none, it brings the next of: the
   rhythm, a wrong word, each recollection, the number of letters, and then the letters one by one.
 - She compares a guess with the best earlier one, in each way in which it's at least warm. Two that
-  are within 5 points in 100 count as level.
+  are within 5 points in 100 count as level, unless a tie or warmth in meaning sets them apart.
+- When her mind wanders, only a close sound-alike can draw her past a word with a particular tie.
+  She points out a tied word if it's nearer than the guess.
 - Without a slash, `chat`, `hint`, `change the subject`, `help`, `?`, `quit`, `exit` and `goodbye`
   are still commands.
 - Nothing is saved, and nothing is random. The count of secrets is for this visit alone.

@@ -53,7 +53,7 @@ pub spec fn is_true(clue: Clue, word: Word) -> Bool {
 pub fn LostWord.stirred_by(self, guess: Word, channel: Channel, known: [Clue]) -> Clue? {
   require guess.spelling != @word.spelling
   claim if result is some(clue) { is_true(clue, @word) and not known.has(clue) }
-  claim if result is some(clue) { comparing.warmth(self, guess, channel_of(clue)) != :cold }
+  claim if result is some(clue) { comparing.is_warm(self, guess, channel_of(clue)) }
 
   // However little else it shares, a guess with a recollection's sense always jogs her.
   claim if channel == :meaning and result is none {
@@ -62,7 +62,7 @@ pub fn LostWord.stirred_by(self, guess: Word, channel: Channel, known: [Clue]) -
     }
   }
 
-  if comparing.warmth(self, guess, channel) == :cold { return none }
+  if not comparing.is_warm(self, guess, channel) { return none }
   match channel {
     :meaning => for recollection in @recollections {
       clue = Clue.recollection(recollection)

@@ -5,7 +5,8 @@ import ./vocabulary { Channel, Word }
 // She doesn't choose between two words whose closeness differs by less than this.
 const smallest_difference = 5
 
-const least_near = 45
+// This is clear of the 100 points that shared senses alone can earn.
+const least_tied = 100 + smallest_difference
 
 // Any two words have a little of their sound in common, so sound needs more to count as warm.
 table least_warm(channel: Channel) -> Int {
@@ -13,7 +14,7 @@ table least_warm(channel: Channel) -> Int {
   :sound   => 28
 }
 
-// How near a guess is to the lost word. All that she and the notes say of nearness comes from this.
+// How near a guess is to the lost word. Her comparisons and the notes both go by this.
 pub fn closeness(lost: LostWord, guess: Word, channel: Channel) -> Int {
   match channel {
     :meaning => closeness_in_meaning(lost, guess)
@@ -24,6 +25,8 @@ pub fn closeness(lost: LostWord, guess: Word, channel: Channel) -> Int {
 // Guesses fall into bands, which are far enough apart that she always chooses between them.
 fn closeness_in_meaning(lost: LostWord, guess: Word) -> Int {
   in_common = lost.word.closeness(guess, :meaning)
+  if lost.is_tied_to(guess) { return least_tied + in_common }
+
   can_jog_her = lost.recollections.any(recollection => recollection.is_stirred_by(guess))
   if can_jog_her or in_common >= least_warm(:meaning) {
     max(in_common, least_warm(:meaning))
@@ -32,11 +35,18 @@ fn closeness_in_meaning(lost: LostWord, guess: Word) -> Int {
   }
 }
 
-pub type Warmth = cold | warm | near
+pub fn is_warm(lost: LostWord, guess: Word, channel: Channel) -> Bool {
+  claim if channel == :meaning and lost.ties.has(guess.spelling) { result }
 
-pub fn warmth(lost: LostWord, guess: Word, channel: Channel) -> Warmth {
-  points = closeness(lost, guess, channel)
-  if points >= least_near { :near } else if points >= least_warm(channel) { :warm } else { :cold }
+  closeness(lost, guess, channel) >= least_warm(channel)
+}
+
+// Whether a guess has so much in common with the lost word that it can take its place. Ties don't
+// come into it: nobody would say CEILING for CHANDELIER.
+pub fn is_confusable(lost: LostWord, guess: Word, channel: Channel) -> Bool {
+  claim if result { is_warm(lost, guess, channel) }
+
+  lost.word.closeness(guess, channel) >= 45
 }
 
 // How a guess stands to its rival.
@@ -57,22 +67,19 @@ pub spec fn is_fair(comparison: Comparison, lost: LostWord) -> Bool {
 // The notes have a cold guess below every warm one, and so must she. In sound, two guesses that
 // are just either side of the line can be level.
 pub proof fn warm_beats_cold(lost: LostWord, warm: Word, cold: Word, channel: Channel) {
-  require warmth(lost, warm, channel) != :cold and warmth(lost, cold, channel) == :cold
+  require is_warm(lost, warm, channel) and not is_warm(lost, cold, channel)
   claim closeness(lost, warm, channel) > closeness(lost, cold, channel)
   claim if channel == :meaning { compare(lost, warm, cold, channel).verdict == :nearer }
-}
-
-// A word with a particular tie is warm at least, and beats any without one, whichever came first.
-pub proof fn a_tie_beats_the_rest(lost: LostWord, tied: Word, other: Word) {
-  require lost.ties.has(tied.spelling) and not lost.ties.has(other.spelling)
-  claim warmth(lost, tied, :meaning) != :cold
-  claim compare(lost, tied, other, :meaning).verdict == :nearer
-  claim compare(lost, other, tied, :meaning).verdict == :farther
 }
 
 pub fn compare(lost: LostWord, guess: Word, rival: Word, channel: Channel) -> Comparison {
   claim is_fair(result, lost)
   claim result.guess == guess and result.rival == rival and result.channel == channel
+
+  // A word with a particular tie beats any without one, whichever came first.
+  claim if channel == :meaning and lost.ties.has(guess.spelling) != lost.ties.has(rival.spelling) {
+    result.verdict == if lost.ties.has(guess.spelling) { :nearer } else { :farther }
+  }
 
   lead = closeness(lost, guess, channel) - closeness(lost, rival, channel)
   verdict: Verdict = if lead >= smallest_difference {
@@ -93,7 +100,7 @@ pub fn with_the_best(lost: LostWord, guess: Word, earlier: [Word]) -> List<Compa
   rivals = earlier.filter(other => other.spelling != guess.spelling)
   var comparisons = List<Comparison>()
   for channel in Channel.all {
-    if warmth(lost, guess, channel) == :cold { continue }
+    if not is_warm(lost, guess, channel) { continue }
     if rivals.max_by(rival => closeness(lost, rival, channel)) is some(best) {
       comparisons.push(compare(lost, guess, best, channel))
     }
@@ -104,12 +111,12 @@ pub fn with_the_best(lost: LostWord, guess: Word, earlier: [Word]) -> List<Compa
 
 // Returns the guesses that aren't cold, nearest first.
 pub fn ranked(lost: LostWord, guesses: [Word], channel: Channel) -> List<Word> {
-  claim every guess in guesses { result.has(guess) == (warmth(lost, guess, channel) != :cold) }
+  claim every guess in guesses { result.has(guess) == is_warm(lost, guess, channel) }
   claim every at in 1..result.size {
     closeness(lost, result[at - 1], channel) >= closeness(lost, result[at], channel)
   }
 
   guesses
-    .filter(guess => warmth(lost, guess, channel) != :cold)
+    .filter(guess => is_warm(lost, guess, channel))
     .sorted_by(guess => -closeness(lost, guess, channel))
 }

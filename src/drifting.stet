@@ -34,21 +34,28 @@ fn neighbours(word: Word, channel: Channel) -> List<Word> {
   scored.first_items(reach).map(((_, position)) => copy vocabulary.words[position])
 }
 
-fn pull(lost: LostWord, word: Word) -> Int {
-  max(comparing.closeness(lost, word, :meaning), comparing.closeness(lost, word, :sound))
+// Only a word that sounds very like the lost one can draw her past one with a particular tie.
+fn pull(lost: LostWord, word: Word) -> (Bool, Int) {
+  stands_out = lost.is_tied_to(word) or comparing.is_confusable(lost, word, :sound)
+  (stands_out, max(lost.word.closeness(word, :meaning), lost.word.closeness(word, :sound)))
 }
 
 fn find_lead(guess: Word, lost: LostWord, stirred: [Word]) -> Comparison? {
   claim if result is some(lead) { comparing.is_fair(lead, lost) and lead.verdict == :nearer }
 
-  for word in stirred {
+  ties_first = stirred.sorted_by(word => not lost.is_tied_to(word))
+  for word in ties_first {
     for channel in Channel.all {
       comparison = comparing.compare(lost, word, guess, channel)
-      if comparison.verdict == :nearer and comparing.warmth(lost, word, channel) == :near {
+      if comparison.verdict == :nearer and is_worth_following(lost, word, channel) {
         return comparison
       }
     }
   }
 
   none
+}
+
+fn is_worth_following(lost: LostWord, word: Word, channel: Channel) -> Bool {
+  comparing.is_confusable(lost, word, channel) or (channel == :meaning and lost.is_tied_to(word))
 }

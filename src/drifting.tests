@@ -24,13 +24,14 @@ test "a stirred word that's near the lost one is a lead" {
   expect from(word("cow"), thimble(), [], Channel.all).lead is none
 }
 
-test "her mind never passes over a word with a particular tie for one without" (pick: u16) {
+test "her mind only passes over a word with a particular tie for a sound-alike" (pick: u16) {
   guess = vocabulary.words[Int(pick) % vocabulary.words.size]
   for passage in story.passages {
     lost = passage.lost
     for channel in Channel.all {
       if neighbours(guess, channel).any(word => lost.is_tied_to(word)) {
-        expect lost.is_tied_to(from(guess, lost, [], [channel]).stirred[0])
+        [named] = from(guess, lost, [], [channel]).stirred else panic("one word for a channel")
+        expect lost.is_tied_to(named) or comparing.is_confusable(lost, named, :sound)
       }
     }
   }

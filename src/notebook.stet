@@ -15,7 +15,7 @@ pub fn pages(search: Search) -> List<Line> {
   }
 
   cold = search.guesses.filter(guess => {
-    Channel.all.all(channel => comparing.warmth(search.lost, guess, channel) == :cold)
+    Channel.all.all(channel => not comparing.is_warm(search.lost, guess, channel))
   })
 
   if not cold.is_empty() { notes.push("Cold: {listed(cold)}.") }

@@ -14,6 +14,6 @@ pub fn thimble() -> LostWord {
     word: word("thimble"),
     wrong_word: word("cymbal"),
     recollections: [sewing, protect],
-    ties: ["needle", "finger"],
+    ties: ["needle", "pin", "hand"],
   }
 }

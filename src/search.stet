@@ -58,10 +58,9 @@ pub fn Search.consider(edit self, guess: Word) -> Reaction {
 
   // A guess that stirs a clue is warm in that clue's way, and a cold one only sets her wandering.
   claim match result.effect {
-    :released(clue) | :held_back(clue, _) =>
-      comparing.warmth(@lost, guess, clues.channel_of(clue)) != :cold
+    :released(clue) | :held_back(clue, _) => comparing.is_warm(@lost, guess, clues.channel_of(clue))
     :lodged(stuck) | :crowded_out(stuck) =>
-      comparing.warmth(@lost, guess, stuck.channel) == :near or guess == @lost.wrong_word
+      comparing.is_confusable(@lost, guess, stuck.channel) or guess == @lost.wrong_word
     :drifted(_) | :repeated => true
   }
 
@@ -80,14 +79,14 @@ pub fn Search.consider(edit self, guess: Word) -> Reaction {
   Reaction { effect, comparisons }
 }
 
-// A guess with something new in it jogs her memory. A near one with nothing new gets stuck.
+// A guess with something new in it jogs her memory. A confusable one with nothing new gets stuck.
 fn Search.effect_of(self, guess: Word) -> Effect {
   require guess.spelling != @lost.word.spelling
 
   if @guesses.has(guess) { return :repeated }
   if guess == @lost.wrong_word and @clues.has(:wrong_word(guess)) { return @lodging(guess, :sound) }
 
-  channels = @channels_nearest_first(guess)
+  channels = @channels_most_alike_first(guess)
   for channel in channels {
     if @distraction_in(channel) is none and @stirred(guess, channel) is some(clue) {
       return :released(clue)
@@ -101,16 +100,16 @@ fn Search.effect_of(self, guess: Word) -> Effect {
   }
 
   for channel in channels {
-    if comparing.warmth(@lost, guess, channel) == :near { return @lodging(guess, channel) }
+    if comparing.is_confusable(@lost, guess, channel) { return @lodging(guess, channel) }
   }
 
   open_channels = Channel.all.filter(channel => @distraction_in(channel) is none)
   :drifted(drifting.from(guess, @lost, @guesses, open_channels))
 }
 
-fn Search.channels_nearest_first(self, guess: Word) -> [Channel; 2] {
-  sounds_nearer = @lost.word.closeness(guess, :sound) > @lost.word.closeness(guess, :meaning)
-  if sounds_nearer { [:sound, :meaning] } else { [:meaning, :sound] }
+fn Search.channels_most_alike_first(self, guess: Word) -> [Channel; 2] {
+  sounds_more_alike = @lost.word.closeness(guess, :sound) > @lost.word.closeness(guess, :meaning)
+  if sounds_more_alike { [:sound, :meaning] } else { [:meaning, :sound] }
 }
 
 fn Search.stirred(self, guess: Word, channel: Channel) -> Clue? {

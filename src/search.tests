@@ -56,6 +56,12 @@ test "a far guess only drifts, and a repeated one changes nothing" {
   expect search == before
 }
 
+test "a particular tie doesn't by itself make a guess stick" {
+  var search = Search(thimble(), :use)
+  expect search.try_word("hand") is :drifted(_)
+  expect search.try_word("pin") == :lodged(stuck("pin", :meaning))
+}
+
 // Few words, most of them near, so that they often get in each other's way.
 type Guess = needle | pin | awl | glove | helmet | nimble | cymbal | thistle | tumble | bubble | cow
 type Move = guess(Guess) | change_subject

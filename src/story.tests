@@ -49,7 +49,7 @@ test "no other word of hers is taken for a lost one, or has one inside it" {
 
 test "her wrong words really do sound like the right ones" {
   for passage in passages {
-    expect comparing.warmth(passage.lost, passage.lost.wrong_word, :sound) == :near
+    expect comparing.is_confusable(passage.lost, passage.lost.wrong_word, :sound)
   }
 }
 
@@ -85,7 +85,7 @@ test "for every lost word, a particular tie is warm, and nearer than the same br
     (spelling, ties, same_sort) = ties_and_sorts[at]
     expect spelling == passage.lost.word.spelling
     for tied in ties.words().map(typed => known_word(typed)) {
-      expect comparing.warmth(passage.lost, tied, :meaning) != :cold
+      expect comparing.is_warm(passage.lost, tied, :meaning)
       for other in same_sort.words().map(typed => known_word(typed)) {
         expect comparing.compare(passage.lost, tied, other, :meaning).verdict == :nearer
         expect comparing.ranked(passage.lost, [other, tied], :meaning)[0] == tied

@@ -110,7 +110,7 @@ fn Visit.line_for(self, move: Move) -> Text {
   match move {
     :guess(pick) => vocabulary.words[Int(pick) % vocabulary.words.size].spelling
     :near_guess(pick, channel) => {
-      near = vocabulary.words.filter(word => comparing.warmth(lost, word, channel) == :near)
+      near = vocabulary.words.filter(word => comparing.is_confusable(lost, word, channel))
       near[Int(pick) % near.size].spelling
     }
     :line(text) => text

@@ -10,7 +10,7 @@ pub data Word { spelling: Text, other_spellings: List<Text>, sound: Sound, meani
 // The two ways in which one word can be near another.
 pub type Channel = meaning | sound
 
-// From 0 to 100.
+// How much two words have in common, from 0 to 100. To rank guesses, use `comparing.closeness`.
 pub fn Word.closeness(self, other: Word, channel: Channel) -> Int {
   match channel {
     :meaning => meaning.closeness(@meaning, other.meaning)

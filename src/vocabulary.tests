@@ -1,3 +1,6 @@
+import ./comparing
+import ./story
+
 fn found(typed: Str) -> Text? { (try find(typed)).spelling }
 
 test "a word is found by any spelling, with or without an ending" {
@@ -48,11 +51,15 @@ test "every word has about as many syllables as its spelling suggests" {
   expect doubtful.map(word => word.spelling) == []
 }
 
+// If the target is one that she loses, her own ranking has to agree.
 fn is_nearer(channel: Channel, target: Str, nearer: Str, farther: Str) -> Bool {
   [word, near, far] = [target, nearer, farther].map(
     typed => copy (find(typed) else panic("listed"))
   ) else panic("three words")
   word.closeness(near, channel) > word.closeness(far, channel)
+    and story.passages.filter(passage => passage.lost.word == word).all(passage => {
+      comparing.ranked(passage.lost, [far, near], channel).first() == near
+    })
 }
 
 test "closeness among sewing things and clothes agrees with common sense" {
