@@ -39,7 +39,7 @@ clue predict: It knew about tomorrow before we did.
 clue weather: One of the words on it was Stormy.
 tie for: weather forecast predict warn measure pressure air atmosphere climate storm rain wind gale
   hurricane tornado blizzard breeze thunder lightning shower drizzle snow hail frost fog cloud
-  sunshine
+  sunshine mist wet dry
 tie made of: mercury glass wood brass dial needle tube
 tie found with: wall hall meteorologist sailor fisherman ship
 tie like: weatherglass barograph manometer altimeter thermometer hygrometer anemometer weathervane
@@ -65,12 +65,12 @@ clue protect: It had saved some lad's life in the night.
 clue sky: It hadn't come by road.
 clue fall: The whole point of it was to come down slowly.
 tie for: fall drop descend jump dive float glide drift fly skydiving save rescue escape protect safe
-  gravity
+  gravity land
 tie made of: silk nylon cloth fabric canvas canopy cord rope string harness ripcord
 tie found with: sky air cloud aeroplane aircraft bomber spitfire pilot airman paratrooper soldier
   army war
 tie like: balloon umbrella parasol paraglider glider kite sail wing tent dome jellyfish mushroom
-  lifejacket
+  lifejacket sheet
 sequel: Parachute! Pure silk. She walked home past the constable looking eight months gone, and two
   years a widow, and let the town think what it liked. It would have fed us till Christmas. But she
   put it under the mattress and said, that's spoken for.

@@ -14,7 +14,7 @@ clue learn: You're there to learn the trade, and they're bound to teach you.
 tie for: learn study practise teach train lesson skill trade craft job work career help assist serve
   make
 tie found with: workshop factory school college master mentor boss craftsman tailor plumber sorcerer
-  indenture contract wage
+  indenture contract wage teacher tutor
 tie like: trainee intern novice beginner learner student pupil protege disciple cadet recruit
   understudy assistant helper junior journeyman dogsbody underling
 sequel: His apprentice. He'd never had a girl before. He had come from Vienna in 'thirty-eight with
@@ -39,7 +39,8 @@ clue shop: He stood in the shop window with a price on his cuff.
 tie for: display show wear clothes garment fashion outfit dress suit costume sew
 tie made of: plastic plaster wood wax
 tie found with: shop window tailor dressmaker seamstress draper
-tie like: dummy model figure form body torso bust statue waxwork effigy doll scarecrow
+tie like: dummy model figure form body torso bust statue waxwork effigy doll scarecrow person man
+  woman
 sequel: A mannequin. I made my first whole suit on Gerald, at night, out of ends. Mr Adler came down
   one morning and walked round it twice, and I waited for the sigh, and it didn't come. He put it in
   the window for the Coronation.
@@ -61,9 +62,9 @@ clue coat: It's part of a jacket.
 clue fold: It's where the cloth turns back on itself. It should roll, never crease.
 clue edge: There's a notch in the edge, or else a peak.
 clue chest: It's where you'd wear your poppy.
-tie for: buttonhole badge brooch pin medal poppy carnation corsage flower
-tie made of: cloth fabric wool tweed satin silk velvet canvas facing stitch
-tie found with: chest breast neck
+tie for: buttonhole badge brooch pin medal poppy carnation corsage flower rose
+tie made of: cloth fabric wool tweed satin silk velvet canvas facing stitch sew seam
+tie found with: chest breast neck shoulder
 tie part of: coat jacket suit blazer tuxedo overcoat tailcoat raincoat waistcoat
 tie like: collar revers neckline flap cuff fold crease pleat roll edge
 sequel: His lapel, and I'll tell you who loves him. The day my five years were up he ran his thumb

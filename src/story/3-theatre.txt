@@ -15,7 +15,7 @@ clue speak: He did all the talking for the pair of them.
 clue figure: The small suit needed a slit up the back, for his arm.
 tie for: speak talk voice throw pretend imitate trick illusion joke laugh funny act performance show
 tie found with: dummy puppet doll marionette mouth lip throat tongue stage theatre audience
-  pantomime matinee
+  pantomime matinee figure
 tie like: puppeteer impressionist impersonator mimic comedian entertainer performer
 sequel: Ventriloquist. And at the fitting the little one looked me up and down and said, he thinks
   you're smashing, but he'll never say. Mr Valentine went scarlet and told him to be quiet. I'm the
@@ -39,8 +39,8 @@ clue ceiling: You had to tip your head back to see it.
 clue light: It was candles once, then gas, then sixty bulbs.
 tie for: light lighting shine glow sparkle bright decoration ornament
 tie made of: glass crystal candle bulb prism pendant bead brass chain
-tie found with: ceiling roof dome hang dangle ballroom palace hall theatre opera hotel
-tie like: candelabra lustre lamp lantern candlestick sconce
+tie found with: ceiling roof dome hang dangle ballroom palace hall theatre opera hotel castle room
+tie like: candelabra lustre lamp lantern candlestick sconce icicle
 sequel: The chandelier! Straight down into the pit. Nobody was hurt, as the band had seen her take
   the breath. But it made a shocking mess of the piano, and on the Monday they sent for a man to
   see to it. I've had a soft spot for sopranos ever since.
@@ -61,9 +61,10 @@ clue swing: It had one arm, and wagged it at you.
 clue time: It was like a clock that never got anywhere.
 clue music: Children who learn the piano hate the sight of one.
 clue rhythm: It's for keeping you to the beat.
-tie for: rhythm beat tempo time speed steady count measure music practise tick click swing sway
+tie for: rhythm beat tempo time speed steady count measure music practise tick click swing sway tune
+  melody song
 tie made of: wood clockwork pendulum
-tie found with: piano keyboard pianist musician
+tie found with: piano keyboard pianist musician orchestra
 tie like: clock ticker timer pyramid pulse conductor baton
 sequel: A metronome. Set to seventy-two, with a note: Miss Garside, try it andante. The cheek! So I
   ran him up an overcoat in Crombie wool, and left it on the piano with a note: Mr Clarke, try it

@@ -12,10 +12,10 @@ clue wedding: The minister has a notice up about it, by the gate.
 clue paper: It's only paper. Little bells and horseshoes.
 clue fall: It comes down like snow.
 clue throw: People throw it at you, and you're meant to be pleased.
-tie for: throw toss scatter sprinkle fall celebration
+tie for: throw toss scatter sprinkle fall celebration colour
 tie made of: paper tissue
 tie found with: wedding marriage bride groom bridesmaid church chapel party parade carnival ceremony
-tie like: rice petal blossom snow snowflake blizzard shower streamer glitter sequin
+tie like: rice petal blossom snow snowflake blizzard shower streamer glitter sequin horseshoe
 sequel: Confetti. So we came out to an empty street. And there stood Mr Adler, who'd come on three
   buses, with a pillowcase. He'd sat up all night with the pinking shears and his whole book of
   samples. I was married in a blizzard of the best worsted in Yorkshire.
@@ -59,7 +59,7 @@ clue vehicle: It was like a taxi, only slower, and the driver had a striped jers
 clue push: The man stood up behind us, with just the one oar.
 clue water: I trailed my fingers, till I saw what was floating by.
 clue italy: Well, it was Venice. What else would you be in?
-tie for: ride row travel journey float romance love honeymoon
+tie for: ride row travel journey float romance love honeymoon carry push
 tie made of: wood
 tie found with: venice italy canal lagoon river water bridge gondolier oar pole paddle
 tie like: boat punt canoe rowboat skiff

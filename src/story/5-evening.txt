@@ -12,11 +12,11 @@ clue yellow: His were bronze and yellow, and smelled like pepper and rain.
 clue asia: The Emperor of Japan sits on one, or so Desmond said.
 clue autumn: They come in November, when everything else has given up.
 clue death: In France they take them to graves.
-tie for: bouquet wreath funeral death
+tie for: bouquet wreath funeral death show
 tie made of: petal bloom blossom bud leaf seed root
 tie found with: garden allotment greenhouse vase florist gardener grave cemetery japan china asia
-  autumn november
-tie like: flower dahlia aster marigold mop
+  autumn november pot
+tie like: flower dahlia aster marigold mop daisy zinnia gerbera
 sequel: Chrysanthemum. He came second eleven years running. Then he died, in the October, in a
   deckchair, with his hat on. I cut the best three and carried them to the show myself, and I stood by
   that table like a bayonet. He came second. He'd have laughed till he coughed.
@@ -40,7 +40,7 @@ clue eye: I had one in the left eye, and another coming in the right.
 tie found with: eye lens retina cornea pupil iris macula eyelid sight vision see look age old
   optician surgeon surgery operation spectacles glasses
 tie like: cloud fog mist haze blurry opaque milky dull fade film veil curtain waterfall blindness
-  glaucoma
+  glaucoma myopia astigmatism floater
 sequel: A cataract. They took the pad off and I nearly fell over. Blue! I'd forgotten all about it. I
   came home and saw the state of my own hems, and I unpicked seven years' work and wrote to everybody.
   Some of it was grief, mind. But it's as well to know how much.
@@ -67,7 +67,7 @@ tie found with: ancestor descendant heir grandmother grandfather mother father p
 tie part of: family inheritance legacy bequest estate birthright dowry heritage tradition generation
   history past
 tie like: keepsake memento souvenir relic antique treasure gift jewel locket old vintage precious
-  valuable
+  valuable ancient
 sequel: An heirloom. I said, it is not, it's a thimble. I've the sheep's wool ready. I shall shut her
   fist round it and say, that's your living, don't swallow it. And if I've lost the word by Sunday,
   well, you've got it now. You've got all of them. That's why I've been so slow with your hem.
