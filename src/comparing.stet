@@ -93,9 +93,34 @@ pub fn compare(lost: LostWord, guess: Word, rival: Word, channel: Channel) -> Co
   Comparison { channel, guess, verdict, rival }
 }
 
+// Whether the rival is an earlier guess, and none of the others is nearer. A guess that's repeated
+// isn't its own rival.
+pub spec fn is_best(
+  rival: Word,
+  channel: Channel,
+  lost: LostWord,
+  guess: Word,
+  earlier: [Word],
+) -> Bool {
+  earlier.has(rival) and rival.spelling != guess.spelling and every other in earlier {
+    other.spelling == guess.spelling
+      or closeness(lost, other, channel) <= closeness(lost, rival, channel)
+  }
+}
+
 // Compares a guess with the nearest of the earlier ones, in each way in which it isn't cold.
 pub fn with_the_best(lost: LostWord, guess: Word, earlier: [Word]) -> List<Comparison> {
   claim every comparison in result { is_fair(comparison, lost) and comparison.guess == guess }
+  claim every comparison in result {
+    is_best(comparison.rival, comparison.channel, lost, guess, earlier)
+  }
+
+  // She compares once in each warm way, as soon as there's another guess to compare with.
+  claim every channel: Channel {
+    is_due =
+      is_warm(lost, guess, channel) and earlier.any(other => other.spelling != guess.spelling)
+    result.count(comparison => comparison.channel == channel) == if is_due { 1 } else { 0 }
+  }
 
   rivals = earlier.filter(other => other.spelling != guess.spelling)
   var comparisons = List<Comparison>()
@@ -112,6 +137,7 @@ pub fn with_the_best(lost: LostWord, guess: Word, earlier: [Word]) -> List<Compa
 // Returns the guesses that aren't cold, nearest first.
 pub fn ranked(lost: LostWord, guesses: [Word], channel: Channel) -> List<Word> {
   claim every guess in guesses { result.has(guess) == is_warm(lost, guess, channel) }
+  claim every guess in result { guesses.has(guess) }
   claim every at in 1..result.size {
     closeness(lost, result[at - 1], channel) >= closeness(lost, result[at], channel)
   }

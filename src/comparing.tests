@@ -13,6 +13,11 @@ test "a guess is set against the best so far, in meaning and in sound" {
   expect verdicts("symbol", ["cymbal"]) == ["sound: level cymbal"]
 }
 
+test "a repeated guess is set against the best of the others" {
+  expect verdicts("glove", ["glove", "cow"]) == ["meaning: nearer cow"]
+  expect verdicts("pin", ["pin", "glove", "needle"]) == ["meaning: farther needle"]
+}
+
 test "there's nothing to say of a first guess, or a cold one" {
   expect verdicts("needle", []) == []
   expect verdicts("needle", ["needle"]) == []

@@ -66,6 +66,10 @@ pub fn Search.consider(edit self, guess: Word) -> Reaction {
 
   claim every distraction in old @distractions { @distractions.has(distraction) }
 
+  // It's compared with the best of all the earlier guesses, and is kept for the later ones.
+  claim result.comparisons == comparing.with_the_best(@lost, guess, old @guesses)
+  claim @guesses == if (old @guesses).has(guess) { old @guesses } else { old @guesses + [guess] }
+
   effect = @effect_of(guess)
   comparisons = comparing.with_the_best(@lost, guess, @guesses)
   @guesses.push_unique(guess)
