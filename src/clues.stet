@@ -54,6 +54,7 @@ pub fn LostWord.stirred_by(self, guess: Word, channel: Channel, known: [Clue]) -
   require guess.spelling != @word.spelling
   claim if result is some(clue) { is_true(clue, @word) and not known.has(clue) }
   claim if result is some(clue) { comparing.is_warm(self, guess, channel_of(clue)) }
+  claim if result is some(clue) { channel_of(clue) == channel }
 
   // However little else it shares, a guess with a recollection's sense always jogs her.
   claim if channel == :meaning and result is none {

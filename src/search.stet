@@ -17,10 +17,19 @@ pub type Search {
 }
   claim every clue in @clues { clues.is_true(clue, @lost.word) }
   claim every clue in @held_back { clues.is_true(clue, @lost.word) }
+  claim every clue in @held_back { not @clues.has(clue) }
   claim every method { @lost == old @lost }
   claim every method {
     every clue in old @clues { @clues.has(clue) }
   }
+
+  // A clue only stops being held back by being told.
+  claim every method {
+    every clue in old @held_back { @held_back.has(clue) or @clues.has(clue) }
+  }
+
+// Only claims can ask for these, so the notes can't let one slip.
+pub spec fn Search.waiting(self) -> [Clue] { @held_back }
 
 // What she has of the word before anyone has guessed. Its use is her first recollection.
 pub type Offer = use | rhythm | wrong_word
@@ -65,6 +74,11 @@ pub fn Search.consider(edit self, guess: Word) -> Reaction {
   }
 
   claim every distraction in old @distractions { @distractions.has(distraction) }
+
+  // A clue that's released is added to those told, and one that's held back to those that wait.
+  claim @clues == if result.effect is :released(clue) { old @clues + [clue] } else { old @clues }
+  claim @held_back
+    == if result.effect is :held_back(clue, _) { old @held_back + [clue] } else { old @held_back }
 
   // It's compared with the best of all the earlier guesses, and is kept for the later ones.
   claim result.comparisons == comparing.with_the_best(@lost, guess, old @guesses)
@@ -141,6 +155,10 @@ pub fn Search.change_subject(edit self) -> List<Clue> {
 
   claim @clues == old @clues + result
   claim not result.is_empty() or @clues.has(:first_letters(@lost.all_but_last_letter()))
+
+  // All that was held back comes back, in order, and in place of a clue that would have surfaced.
+  claim @held_back.is_empty()
+  claim if (old @held_back).is_empty() { result.size <= 1 } else { result == old @held_back }
 
   var returned = @held_back.filter(clue => not @clues.has(clue))
   if returned.is_empty() and @lost.surfacing(@clues) is some(clue) { returned.push(clue) }

@@ -34,6 +34,17 @@ test "a distraction holds back its own channel's clues until the subject changes
   expect search.try_word("shears") == :lodged(stuck("shears", :meaning))
 }
 
+test "held-back clues outlast later guesses, and all come back together, once" {
+  var search = Search(thimble(), :wrong_word)
+  for guess in ["cymbal", "pin", "awl", "glove", "nimble", "cow", "helmet", "glove"] {
+    _ = search.try_word(guess)
+  }
+
+  expect search.clues == [:wrong_word(word("cymbal")), :recollection(sewing)]
+  expect search.change_subject() == [:recollection(protect), :echo(:rhyme, word("nimble"))]
+  expect search.change_subject() == [two_beats]
+}
+
 test "with nothing held back, a change of subject lets one clue surface" {
   var search = Search(thimble(), :use)
   expect search.change_subject() == [two_beats]
