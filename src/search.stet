@@ -7,6 +7,10 @@ import ./vocabulary { Channel, Word }
 // A guess that has got stuck. No clue can come through its channel.
 pub data Distraction { word: Word, channel: Channel }
 
+spec fn is_blocked(distractions: [Distraction], channel: Channel) -> Bool {
+  any stuck in distractions { stuck.channel == channel }
+}
+
 pub type Search {
   pub readonly lost: LostWord,
   pub readonly clues: List<Clue>,
@@ -18,6 +22,8 @@ pub type Search {
   claim every clue in @clues { clues.is_true(clue, @lost.word) }
   claim every clue in @held_back { clues.is_true(clue, @lost.word) }
   claim every clue in @held_back { not @clues.has(clue) }
+  claim every clue in @held_back { is_blocked(@distractions, clues.channel_of(clue)) }
+  claim every channel: Channel { @distractions.count(stuck => stuck.channel == channel) <= 1 }
   claim every method { @lost == old @lost }
   claim every method {
     every clue in old @clues { @clues.has(clue) }
@@ -74,6 +80,34 @@ pub fn Search.consider(edit self, guess: Word) -> Reaction {
   }
 
   claim every distraction in old @distractions { @distractions.has(distraction) }
+
+  // Only the guess itself gets stuck, and no clue gets past a word that's stuck in its way.
+  claim match result.effect {
+    :lodged(stuck) => stuck.word == guess and @distractions == old @distractions + [stuck]
+    else => @distractions == old @distractions
+  }
+
+  claim match result.effect {
+    :released(clue) => not is_blocked(@distractions, clues.channel_of(clue))
+    :held_back(clue, stuck) => @distractions.has(stuck) and stuck.channel == clues.channel_of(clue)
+    :crowded_out(stuck) => @distractions.has(stuck)
+    :lodged(_) | :drifted(_) | :repeated => true
+  }
+
+  // A repeated guess changes nothing. A new one only drifts if it isn't near and stirs no clue.
+  claim (result.effect is :repeated) == (old @guesses).has(guess)
+  claim if result.effect is :repeated { identical(self, old self) }
+  claim if result.effect is :drifted(_) {
+    every channel: Channel { not comparing.is_confusable(@lost, guess, channel) }
+  }
+
+  claim if result.effect is :drifted(_) {
+    every recollection in @lost.recollections {
+      if guess.meaning.has(recollection.sense) {
+        (@clues + @held_back).has(:recollection(recollection))
+      }
+    }
+  }
 
   // A clue that's released is added to those told, and one that's held back to those that wait.
   claim @clues == if result.effect is :released(clue) { old @clues + [clue] } else { old @clues }
