@@ -119,5 +119,8 @@ pub fn LostWord.surfacing(self, known: [Clue]) -> Clue? {
 }
 
 pub fn LostWord.all_but_last_letter(self) -> Str {
+  claim @word.spelling.starts_with(result)
+  claim if @word.spelling.is_ascii() { result.size == @word.spelling.size - 1 }
+
   @word.spelling.first_bytes(@word.spelling.size - 1)
 }

@@ -180,6 +180,10 @@ fn Search.distraction_in(self, channel: Channel) -> read Distraction? {
   @distractions.first_where(distraction => distraction.channel == channel)
 }
 
+pub fn Search.stuck_words(self) -> List<Word> {
+  @distractions.map(distraction => copy distraction.word)
+}
+
 // Clears her head, and returns the clues that were held back, or else one that surfaces by itself.
 pub fn Search.change_subject(edit self) -> List<Clue> {
   claim @distractions.is_empty()

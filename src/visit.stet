@@ -80,6 +80,39 @@ pub fn Visit.hear(edit self, line: Str) -> List<Line> {
     else => every stuck in old @search.distractions { @search.distractions.has(stuck) }
   }
 
+  // A held-back clue waits, untold, for the next chat. A chat brings back all that are waiting.
+  spec heard = hearing.interpret(line, old @search.lost.word)
+  claim every clue in (old @search).waiting() {
+    match heard {
+      :the_word => true
+      :command(:chat) => @search.clues.has(clue)
+      else => @search.waiting().has(clue) and not @search.clues.has(clue)
+    }
+  }
+
+  // A chat adds a new clue until only the last letter is left, and her reply ends with what's new.
+  claim if heard is :command(:chat) {
+    (any clue in @search.clues { not (old @search.clues).has(clue) })
+      or @search.clues.has(:first_letters(@search.lost.all_but_last_letter()))
+  }
+
+  claim if heard is :command(:chat) {
+    new_clues = @search.clues[(old @search.clues).size..]
+    result.last() == :speech(voice.after_chat((old @search).stuck_words(), new_clues))
+  }
+
+  // Only a guess or a chat touches the search, only a chat counts against the secret, and only
+  // quitting ends the visit early.
+  claim match heard {
+    :the_word => true
+    :guess(guess) =>
+      @search.guesses.has(guess) and @search.subject_changes == old @search.subject_changes
+    :command(:chat) => @search.subject_changes == old @search.subject_changes + 1
+    else => identical(@search, old @search)
+  }
+
+  claim @has_left == (heard is :command(:quit))
+
   match hearing.interpret(line, @search.lost.word) {
     :the_word => @recover_word()
     :guess(guess) => {
@@ -123,7 +156,7 @@ fn Visit.obey(edit self, command: Command) -> List<Line> {
 }
 
 fn Visit.chat(edit self) -> List<Line> {
-  had_stuck = @search.distractions.map(distraction => copy distraction.word)
+  had_stuck = @search.stuck_words()
   returned = @search.change_subject()
   shop.small_talk(edit @phrasing) + [:speech(voice.after_chat(had_stuck, returned))]
 }

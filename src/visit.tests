@@ -23,6 +23,20 @@ test "she knows the word with both channels stuck, and the next word starts clea
   expect visit.search.distractions == []
 }
 
+test "a held-back clue is told by the next chat, and by nothing before it" {
+  var visit = Visit(story.passages)
+  on_a_finger = "You wore it on the end of one finger."
+  for guess in ["pin", "bobbin", "pincushion"] { _ = visit.say(guess) }
+  expect visit.say("glove").contains("I can't get past PINCUSHION")
+  for line in ["mitten", "glove", "nimble", "cow", "/notes", "/help", "xyzzy", "thimbl", "", "/"] {
+    expect not visit.say(line).contains(on_a_finger)
+  }
+
+  expect visit.say("/chat").contains("There, that's shifted PINCUSHION. Oh! {on_a_finger}")
+  expect visit.say("/notes").contains(on_a_finger)
+  expect not visit.say("/chat").contains(on_a_finger)
+}
+
 test "a later word doesn't move the story on" {
   var visit = Visit(story.passages)
   _ = visit.say("barometer")
