@@ -40,8 +40,24 @@ pub spec fn Search.waiting(self) -> [Clue] { @held_back }
 // What she has of the word before anyone has guessed. Its use is her first recollection.
 pub type Offer = use | rhythm | wrong_word
 
+// Whether she has made that offer, and nothing else has happened yet.
+pub spec fn Search.is_fresh(self, offer: Offer) -> Bool {
+  [first_clue] = @clues else return false
+  is_offered = match offer {
+    :use => first_clue is :recollection(recollection) and recollection == @lost.recollections[0]
+    :rhythm => first_clue is :rhythm(_)
+    :wrong_word => first_clue is :wrong_word(word) and word == @lost.wrong_word
+  }
+
+  is_offered
+    and @held_back.is_empty()
+    and @guesses.is_empty()
+    and @distractions.is_empty()
+    and @subject_changes == 0
+}
+
 pub fn Search.new(lost: LostWord, offer: Offer) -> Search {
-  claim result.lost == lost
+  claim result.lost == lost and result.is_fresh(offer)
 
   first_clue: Clue = match offer {
     :use => :recollection(lost.recollections[0])

@@ -19,15 +19,41 @@ pub type Visit {
   claim @words_found <= @passages.size
   claim if @words_found < @passages.size { @search.lost == @passages[@words_found].lost }
 
+// Whether she has only just lost the word of that passage.
+spec fn Visit.starts_at(self, position: Int) -> Bool {
+  @words_found == position
+    and position < @passages.size
+    and not @has_left
+    and @search.is_fresh(@passages[position].offer)
+}
+
 // `words_found` counts those of earlier visits.
 pub fn Visit.new(passages: [Passage], words_found: Size = 0) -> Visit {
   require words_found < passages.size
+  claim result.passages == passages and result.starts_at(words_found)
 
   Visit { passages: copy passages, words_found, search: search_for(passages[words_found]) }
 }
 
 // Picks the story up after a word that was found on an earlier visit.
 pub fn resume(passages: [Passage], last_word: Str) -> Visit {
+  // It starts afresh, one passage after the first whose word was named, or says why it can't.
+  claim if passages.all(passage => not hearing.names(last_word, passage.lost.word)) {
+    fails CannotResume.not_in_the_story
+  }
+
+  claim every at, passage in passages {
+    is_first_named = hearing.names(last_word, passage.lost.word)
+      and every before in passages[..at] { not hearing.names(last_word, before.lost.word) }
+    if is_first_named {
+      if at == passages.size - 1 {
+        fails CannotResume.story_is_over
+      } else {
+        succeeds and result.passages == passages and result.starts_at(at + 1)
+      }
+    }
+  }
+
   position = passages.find_where(passage => hearing.names(last_word, passage.lost.word))
     else fail CannotResume.not_in_the_story
   if position + 1 == passages.size { fail CannotResume.story_is_over }
@@ -68,6 +94,7 @@ pub fn Visit.hear(edit self, line: Str) -> List<Line> {
   }
 
   claim @passages == old @passages
+  claim if old @words_found < @words_found < @passages.size { @starts_at(@words_found) }
 
   // Until then no clue is lost, and only a change of subject shifts what's stuck.
   claim if @words_found == old @words_found {

@@ -64,6 +64,22 @@ test "chatting alone gets every word to its last letter, and never says it" {
   expect visit.is_over()
 }
 
+test "wherever the player leaves, the word that she gives leads back to the same place" {
+  var visit = Visit(story.passages)
+  for passage in story.passages[..story.passages.size - 1] {
+    _ = visit.say(passage.lost.word.spelling)
+    var leaving = copy visit
+    (_, some(way_back)) = leaving.say("/quit").cut_text("--after ") else panic("a way back in")
+    resumed = resume(story.passages, way_back.trim_suffix("]"))
+    expect resumed.words_found == visit.words_found
+    expect resumed.search == visit.search
+
+    opening = resumed.opening()
+    expect opening.has(:speech("Where had we got to? Oh, yes. {passage.sequel}"))
+    expect opening.has(:speech(story.passages[visit.words_found].lead_in))
+  }
+}
+
 // Returns her reply to each of the typed words, in a fresh search for `sought`.
 fn replies(sought: Str, typed: Str) -> List<Text> {
   position = story.passages.find_where(passage => passage.lost.word.spelling == sought)
