@@ -151,3 +151,52 @@ test "a word that she says starts the same way is spelled as if it does" {
     expect odd.map(word => word.spelling) == []
   }
 }
+
+// Each paragraph in by_ear/ has a heading, and then all of her words that share that sound. They
+// were checked by ear, so say a word aloud before you add it.
+const endings_by_ear: Str = embed "by_ear/endings.txt"
+
+fn expect_as_heard(echo: Echo, by_ear: Str) {
+  groups =
+    by_ear.split_text("\n\n").map(group => group.lines()[1..].flat_map(row => row.words().list()))
+  for passage in passages {
+    lost = passage.lost.word
+    [heard] = groups.filter(group => group.has(lost.spelling)) else panic("one group for a word")
+    sworn = ([lost] + echoing(lost, echo)).map(word => word.spelling)
+    expect (lost.spelling, sworn.filter(word => not heard.has(word))) == (lost.spelling, [])
+    expect (lost.spelling, heard.filter(word => not sworn.has(word))) == (lost.spelling, [])
+  }
+}
+
+test "a word that she's certain ends on the same sound does" {
+  expect_as_heard(:ending, endings_by_ear)
+}
+
+// The ways in which English spells each lost word's last vowel, and what follows it.
+table closings(spelling: Str) -> Str {
+  "thimble"       => "le al el il ol ul"
+  "barometer"     => "er or ar ur ir re"
+  "parachute"     => "oot ute uit"
+  "apprentice"    => "ice is iss ise ess ace uce"
+  "mannequin"     => "in en ine"
+  "lapel"         => "el ell elle"
+  "ventriloquist" => "ist est yst"
+  "chandelier"    => "eer ear ier ere ir revers"
+  "metronome"     => "ome omb"
+  "confetti"      => "y i ee ea e"
+  "kaleidoscope"  => "ope oap"
+  "gondola"       => "a"
+  "chrysanthemum" => "um om em umn sm thm"
+  "cataract"      => "act"
+  "heirloom"      => "oom ume"
+  else            => spelling
+}
+
+test "a word that she says ends the same way is spelled as if it does" {
+  for passage in passages {
+    ends = closings(passage.lost.word.spelling).words().list()
+    odd = echoing(passage.lost.word, :ending)
+      .filter(word => not ends.any(end => word.spelling.ends_with(end)))
+    expect odd.map(word => word.spelling) == []
+  }
+}
