@@ -118,7 +118,7 @@ const rhymes: Map<Text, Text> = Map.of_pairs([
     "barometer",
     "anemometer chronometer hygrometer kilometre manometer odometer pedometer speedometer thermometer",
   ),
-  ("lapel", "bell gazelle hotel repel sell shell tell"),
+  ("lapel", "bell carousel gazelle hotel repel sell shell tell"),
   (
     "chandelier",
     "beer career cavalier clear deer ear engineer fear gondolier hear puppeteer revers souvenir sphere year",
@@ -155,6 +155,7 @@ test "a word that she says starts the same way is spelled as if it does" {
 // Each paragraph in by_ear/ has a heading, and then all of her words that share that sound. They
 // were checked by ear, so say a word aloud before you add it.
 const endings_by_ear: Str = embed "by_ear/endings.txt"
+const vowels_by_ear: Str = embed "by_ear/vowels.txt"
 
 fn expect_as_heard(echo: Echo, by_ear: Str) {
   groups =
@@ -166,6 +167,10 @@ fn expect_as_heard(echo: Echo, by_ear: Str) {
     expect (lost.spelling, sworn.filter(word => not heard.has(word))) == (lost.spelling, [])
     expect (lost.spelling, heard.filter(word => not sworn.has(word))) == (lost.spelling, [])
   }
+}
+
+test "a word that she's sure has the same strongest vowel does" {
+  expect_as_heard(:vowel, vowels_by_ear)
 }
 
 test "a word that she's certain ends on the same sound does" {

@@ -97,6 +97,11 @@ test "naming what a recollection is about jogs her, and is noted as warm" {
   expect said[3].contains("Cold: COW.")
 }
 
+test "she stresses CAROUSEL at the end, as she would in Leeds" {
+  expect not replies("parachute", "carousel")[0].contains("strongest vowel")
+  expect replies("lapel", "carousel")[0].contains("It rhymes with CAROUSEL")
+}
+
 test "the notes don't call a guess cold after it earned a clue" {
   said = replies("lapel", "crease /notes")
   expect said[0].contains("It's where the cloth turns back on itself.")

@@ -171,7 +171,7 @@ road rohd travel long
 market MAR-kit shop
 fair fair fair party
 circus SUR-kus fair show
-carousel KA-ru-sel fair turn animal
+carousel ka-ru-SEL fair turn animal
 grave grayv death
 cemetery SE-mi-tree death church
 italy/italian I-tu-lee italy travel
