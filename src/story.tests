@@ -152,6 +152,22 @@ test "a word that she says starts the same way is spelled as if it does" {
   }
 }
 
+// These could pass for such a spelling, but the ear knows better.
+const false_openings = """
+  actor angel apple apron art autumn ceiling cellar cello cemetery chair cherry chimney church
+  cinema circle city cylinder cymbal generation gentleman geranium giant gnome gyroscope knee knife
+  knight knit knot know knuckle photograph
+  """
+
+test "she isn't taken in by a word that's only spelled as if it starts the same way" {
+  for passage in passages {
+    lost = passage.lost.word
+    taken_in =
+      false_openings.words().filter(other => lost.sound.echoes(known_word(other).sound, :opening))
+    expect taken_in == []
+  }
+}
+
 // Each paragraph in by_ear/ has a heading, and then all of her words that share that sound. They
 // were checked by ear, so say a word aloud before you add it.
 const endings_by_ear: Str = embed "by_ear/endings.txt"
