@@ -13,15 +13,54 @@ pub data Drift { stirred: List<Word>, lead: Comparison? }
 pub fn from(guess: Word, lost: LostWord, tried: [Word], open_channels: [Channel]) -> Drift {
   claim every word in result.stirred { word.spelling != lost.word.spelling }
   claim if result.lead is some(lead) { comparing.is_fair(lead, lost) }
+  claim if result.lead is some(lead) { result.stirred.has(lead.guess) and lead.rival == guess }
+
+  // If a word with a particular tie is within reach, she names one, or else a close sound-alike.
+  claim every channel in open_channels {
+    if reaches_a_tie(guess, channel, lost, tried) {
+      any word in result.stirred { stands_out(lost, word) }
+    }
+  }
+
+  // If she names one, and the guess has no such tie, she points out a word that has.
+  claim if not lost.ties.has(guess.spelling)
+      and result.stirred.any(word => lost.ties.has(word.spelling)) {
+    result.lead is some(lead) and lost.ties.has(lead.guess.spelling)
+  }
 
   var stirred = List<Word>()
-  for channel in open_channels {
-    untried = neighbours(guess, channel).filter(word => not tried.has(word))
-    sayable = untried.filter(word => word.spelling != lost.word.spelling)
-    if sayable.max_by(word => pull(lost, word)) is some(word) { stirred.push_unique(word) }
+  for at, channel in open_channels {
+    invariant every done in open_channels[..at] {
+      if reaches_a_tie(guess, done, lost, tried) {
+        any word in stirred { stands_out(lost, word) }
+      }
+    }
+
+    if next_word(guess, channel, lost, tried) is some(word) { stirred.push_unique(word) }
   }
 
   Drift { lead: find_lead(guess, lost, stirred), stirred }
+}
+
+spec fn reaches_a_tie(guess: Word, channel: Channel, lost: LostWord, tried: [Word]) -> Bool {
+  any near in neighbours(guess, channel) {
+    lost.ties.has(near.spelling) and near.spelling != lost.word.spelling and not tried.has(near)
+  }
+}
+
+spec fn stands_out(lost: LostWord, word: Word) -> Bool {
+  lost.ties.has(word.spelling) or comparing.is_confusable(lost, word, :sound)
+}
+
+fn next_word(guess: Word, channel: Channel, lost: LostWord, tried: [Word]) -> Word? {
+  claim if result is some(word) { word.spelling != lost.word.spelling }
+  claim if reaches_a_tie(guess, channel, lost, tried) {
+    result is some(word) and stands_out(lost, word)
+  }
+
+  untried = neighbours(guess, channel).filter(word => not tried.has(word))
+  sayable = untried.filter(word => word.spelling != lost.word.spelling)
+  sayable.max_by(word => pull(lost, word))
 }
 
 fn neighbours(word: Word, channel: Channel) -> List<Word> {
@@ -36,12 +75,18 @@ fn neighbours(word: Word, channel: Channel) -> List<Word> {
 
 // Only a word that sounds very like the lost one can draw her past one with a particular tie.
 fn pull(lost: LostWord, word: Word) -> (Bool, Int) {
-  stands_out = lost.is_tied_to(word) or comparing.is_confusable(lost, word, :sound)
-  (stands_out, max(lost.word.closeness(word, :meaning), lost.word.closeness(word, :sound)))
+  claim result.0 == stands_out(lost, word)
+
+  is_strong = lost.is_tied_to(word) or comparing.is_confusable(lost, word, :sound)
+  (is_strong, max(lost.word.closeness(word, :meaning), lost.word.closeness(word, :sound)))
 }
 
 fn find_lead(guess: Word, lost: LostWord, stirred: [Word]) -> Comparison? {
   claim if result is some(lead) { comparing.is_fair(lead, lost) and lead.verdict == :nearer }
+  claim if result is some(lead) { stirred.has(lead.guess) and lead.rival == guess }
+  claim if not lost.ties.has(guess.spelling) and stirred.any(word => lost.ties.has(word.spelling)) {
+    result is some(lead) and lost.ties.has(lead.guess.spelling)
+  }
 
   ties_first = stirred.sorted_by(word => not lost.is_tied_to(word))
   for word in ties_first {
