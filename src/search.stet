@@ -22,6 +22,11 @@ pub type Search {
   claim every clue in @clues { clues.is_true(clue, @lost.word) }
   claim every clue in @held_back { clues.is_true(clue, @lost.word) }
   claim every clue in @held_back { not @clues.has(clue) }
+
+  // Her comparisons, her complaints and the notes name these words, so none may be the lost one.
+  claim every guess in @guesses { guess.spelling != @lost.word.spelling }
+  claim every stuck in @distractions { @guesses.has(stuck.word) }
+
   claim every clue in @held_back { is_blocked(@distractions, clues.channel_of(clue)) }
   claim every channel: Channel { @distractions.count(stuck => stuck.channel == channel) <= 1 }
   claim every method { @lost == old @lost }
@@ -85,6 +90,15 @@ pub fn Search.consider(edit self, guess: Word) -> Reaction {
   claim every comparison in result.comparisons { comparing.is_fair(comparison, @lost) }
   claim if result.effect is :drifted(drift) and drift.lead is some(lead) {
     comparing.is_fair(lead, @lost)
+  }
+
+  // However her mind wanders, it never lands on the word.
+  claim if result.effect is :drifted(drift) {
+    every word in drift.stirred { word.spelling != @lost.word.spelling }
+  }
+
+  claim if result.effect is :drifted(drift) and drift.lead is some(lead) {
+    drift.stirred.has(lead.guess) and lead.rival == guess
   }
 
   // A guess that stirs a clue is warm in that clue's way, and a cold one only sets her wandering.

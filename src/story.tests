@@ -1,4 +1,5 @@
 import ./comparing
+import ./hearing
 import ./sound { Echo, Rhythm }
 
 // Counted by ear, and not from the word lists: the syllables, and how many precede the strongest.
@@ -30,7 +31,10 @@ test "nothing that she tells before a word is found has the word in it" {
   for passage in passages {
     told.add("{passage.title} {passage.lead_in} ")
     for recollection in passage.lost.recollections { told.add("{recollection.text} ") }
-    expect not told.lower_ascii().contains(passage.lost.word.spelling)
+    for spelling in [passage.lost.word.spelling] + passage.lost.word.other_spellings {
+      expect not told.lower_ascii().contains(spelling)
+    }
+
     expect passage.sequel.lower_ascii().contains(passage.lost.word.spelling)
     told.add("{passage.sequel} {passage.secret} ")
   }
@@ -43,6 +47,7 @@ test "no other word of hers is taken for a lost one, or has one inside it" {
       if other == lost { continue }
       expect not other.spelling.contains(lost.spelling)
       expect not ([other.spelling] + other.other_spellings).any(typed => lost.answers_to(typed))
+      expect not hearing.names(other.spelling, lost)
     }
   }
 }

@@ -169,3 +169,14 @@ test "whatever is typed, she doesn't say the word before the player does" (
     expect reply.lower_ascii().contains(sought) == (visit.words_found > found_before)
   }
 }
+
+// Her set phrases go round, so which of them comes before a word depends on where the visit began.
+test "wherever a visit begins, nothing that leads up to a word has the word in it" {
+  start = each(0..story.passages.size)
+  var visit = Visit(story.passages, start)
+  var said = script.lay_out(visit.opening())
+  for passage in story.passages[start..] {
+    expect not said.lower_ascii().contains(passage.lost.word.spelling)
+    said.add(visit.say(passage.lost.word.spelling))
+  }
+}

@@ -29,3 +29,26 @@ cat "$project"/src/words/*.txt | grep '^[a-z]' | sed 's,[ /].*,,' | grep -vx thi
 echo /notes | cat guesses - | "$PROGRAM" > out
 expect_text 'Warm in meaning, nearest first: NEEDLE'
 if grep -i thimble out; then echo 'she gave the word away'; exit 1; fi
+
+# The same for each lost word, with chats and lines that aren't guesses to draw out her set phrases.
+search_for() {
+  mkdir "$1" && cd "$1"
+  {
+    grep -vx "$1" ../guesses | awk '{ print } NR % 60 == 0 { print "/chat\nxyzzy" }'
+    printf '%s\n' "${1%?}" 'needle and thread' / /help /notes
+  } | "$PROGRAM" ${2:+--after "$2"} > out
+  expect_text "That's got most of its letters"
+  expect_text 'Warm in meaning, nearest first: '
+  if grep -i "$1" out; then echo "she gave $1 away"; exit 1; fi
+}
+
+echo thimble >> guesses
+found= searches=
+for lost in $(sed -n 's/^word: //p' "$project"/src/story/*.txt); do
+  search_for "$lost" "$found" &
+  found=$lost searches="$searches $!"
+done
+
+failures=0
+for search in $searches; do wait "$search" || failures=$((failures + 1)); done
+[ "$found" = heirloom ] && [ "$failures" = 0 ]
