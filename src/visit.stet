@@ -96,6 +96,14 @@ pub fn Visit.hear(edit self, line: Str) -> List<Line> {
   claim @passages == old @passages
   claim if old @words_found < @words_found < @passages.size { @starts_at(@words_found) }
 
+  // The word earns the rest of its passage, and the secret too if it took one chat at most.
+  spec passage = old @passages[@words_found]
+  spec earns_the_secret =
+    hearing.names(line, old @search.lost.word) and old @search.subject_changes <= 1
+  claim if @words_found > old @words_found { result.has(:speech(passage.sequel)) }
+  claim if earns_the_secret { result.has(:speech(passage.secret)) }
+  claim @secrets_heard == old @secrets_heard + if earns_the_secret { 1 } else { 0 }
+
   // Until then no clue is lost, and only a change of subject shifts what's stuck.
   claim if @words_found == old @words_found {
     every clue in old @search.clues { @search.clues.has(clue) }

@@ -50,6 +50,12 @@ test "a secret costs at most one chat" {
   expect visit.say("thimble").contains(story.passages[0].secret) == (chats <= 1)
 }
 
+test "chats about one word don't cost the next one's secret" {
+  var visit = Visit(story.passages, story.passages.size - 2)
+  for line in ["/chat", "/chat", "cataract", "/chat"] { _ = visit.say(line) }
+  expect visit.say("heirloom").ends_with("She trusted you with 1 secret today.]")
+}
+
 test "chatting alone gets every word to its last letter, and never says it" {
   var visit = Visit(story.passages)
   for passage in story.passages {
@@ -178,5 +184,21 @@ test "wherever a visit begins, nothing that leads up to a word has the word in i
   for passage in story.passages[start..] {
     expect not said.lower_ascii().contains(passage.lost.word.spelling)
     said.add(visit.say(passage.lost.word.spelling))
+  }
+}
+
+test "she says each clue as it comes, and the notes keep it" (start: Position, moves: List<Move>) {
+  var visit = Visit(story.passages, start)
+  for move in moves.first_items(12) {
+    (known, found_before) = (copy visit.search.clues, visit.words_found)
+    reply = visit.say(visit.line_for(move))
+    if visit.is_over() { return }
+
+    notes = visit.say("/notes")
+    for clue in visit.search.clues {
+      is_news = visit.words_found > found_before or not known.has(clue)
+      if is_news { expect reply.contains(voice.clue(clue)) }
+      expect notes.contains(voice.clue(clue))
+    }
   }
 }

@@ -42,3 +42,25 @@ test "she drifts back to whatever is stuck" {
   expect said(drift, [Distraction { word: word("awl"), channel: :meaning }])
     == [:speech("GLOVE... DOVE... and round we come to AWL again.")]
 }
+
+test "she says a lead, and each comparison, the right way round" {
+  lead = Comparison {
+    channel: :meaning,
+    guess: word("hand"),
+    verdict: :nearer,
+    rival: word("glove"),
+  }
+
+  expect said(:drifted(Drift { stirred: [word("hand")], lead }))
+    == [:speech("GLOVE... HAND... now, there's a thought. HAND is nearer in meaning than GLOVE.")]
+
+  var phrasing = Phrasing()
+  comparisons = [
+    Comparison { channel: :meaning, guess: word("pin"), verdict: :farther, rival: word("needle") },
+    Comparison { channel: :sound, guess: word("pin"), verdict: :nearer, rival: word("cow") },
+  ]
+  expect reaction(word("pin"), Reaction { effect: :repeated, comparisons }, [], edit phrasing) == [
+    :speech("We've had PIN, love."),
+    :speech("PIN isn't as near in meaning as NEEDLE. PIN is nearer in sound than COW."),
+  ]
+}
