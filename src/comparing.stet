@@ -76,6 +76,11 @@ pub fn compare(lost: LostWord, guess: Word, rival: Word, channel: Channel) -> Co
   claim is_fair(result, lost)
   claim result.guess == guess and result.rival == rival and result.channel == channel
 
+  // She doesn't split hairs.
+  claim if -5 < closeness(lost, guess, channel) - closeness(lost, rival, channel) < 5 {
+    result.verdict == :level
+  }
+
   // A word with a particular tie beats any without one, whichever came first.
   claim if channel == :meaning and lost.ties.has(guess.spelling) != lost.ties.has(rival.spelling) {
     result.verdict == if lost.ties.has(guess.spelling) { :nearer } else { :farther }
