@@ -89,7 +89,14 @@ fn find_lead(guess: Word, lost: LostWord, stirred: [Word]) -> Comparison? {
   }
 
   ties_first = stirred.sorted_by(word => not lost.is_tied_to(word))
-  for word in ties_first {
+
+  // A tied word sorts to the front, and beats an untied guess in meaning, which is tried first.
+  spec has_a_tie = stirred.any(word => lost.ties.has(word.spelling))
+  prove if has_a_tie { lost.ties.has(ties_first[0].spelling) }
+  for at, word in ties_first {
+    // So the search never gets past that first word.
+    invariant at == 0 or not has_a_tie or lost.ties.has(guess.spelling)
+
     for channel in Channel.all {
       comparison = comparing.compare(lost, word, guess, channel)
       if comparison.verdict == :nearer and is_worth_following(lost, word, channel) {
