@@ -67,6 +67,19 @@ test "a far guess only drifts, and a repeated one changes nothing" {
   expect search == before
 }
 
+test "her mind doesn't wander past a stuck word, or back to a guess" {
+  var clear = Search(thimble(), :use)
+  var blocked = Search(thimble(), :use)
+  var warned = Search(thimble(), :use)
+  _ = blocked.try_word("awl")
+  _ = warned.try_word("pig")
+  expect clear.try_word("cow") is :drifted(drift) and drift.stirred == [word("pig"), word("plough")]
+  expect blocked.try_word("cow") is :drifted(drift) and drift.stirred == [word("plough")]
+  expect warned.try_word("cow") is :drifted(drift)
+    and drift.stirred.size == 2
+    and not drift.stirred.has(word("pig"))
+}
+
 test "a particular tie doesn't by itself make a guess stick" {
   var search = Search(thimble(), :use)
   expect search.try_word("hand") is :drifted(_)
