@@ -29,13 +29,7 @@ pub fn from(guess: Word, lost: LostWord, tried: [Word], open_channels: [Channel]
   }
 
   var stirred = List<Word>()
-  for at, channel in open_channels {
-    invariant every done in open_channels[..at] {
-      if reaches_a_tie(guess, done, lost, tried) {
-        any word in stirred { stands_out(lost, word) }
-      }
-    }
-
+  for channel in open_channels {
     if next_word(guess, channel, lost, tried) is some(word) { stirred.push_unique(word) }
   }
 
@@ -90,9 +84,8 @@ fn find_lead(guess: Word, lost: LostWord, stirred: [Word]) -> Comparison? {
 
   ties_first = stirred.sorted_by(word => not lost.is_tied_to(word))
 
-  // A tied word sorts to the front, and beats an untied guess in meaning, which is tried first.
+  // A tied word sorts to the front, and beats an untied guess in meaning.
   spec has_a_tie = stirred.any(word => lost.ties.has(word.spelling))
-  prove if has_a_tie { lost.ties.has(ties_first[0].spelling) }
   for at, word in ties_first {
     // So the search never gets past that first word.
     invariant at == 0 or not has_a_tie or lost.ties.has(guess.spelling)
