@@ -8,7 +8,9 @@
   if it shares about half of the word's senses or sound. So FLU can stick in place of CATARACT,
   while EYE, which she ranks nearer, can't.
 - Whose accent? Hers, which is northern English with every written R sounded. The missing words
-  have the same syllables and stress in British and American speech.
+  have the same syllables and stress in British and American speech. Other words have their British
+  stress, so CAROUSEL rhymes with LAPEL. But her word lists give GLASS, BATH and the like a southern
+  long A, so she misses that they'd share a vowel with CATARACT. That makes nothing she says false.
 - Must every guess release a clue or lodge? Here a near one does. A far one stirs up other words.
 - Does "little to choose" disagree with notes that have one guess warm and the other cold? In
   meaning she never says it of such a pair. In sound she can, if they're just either side of the
@@ -34,6 +36,8 @@
   starts with two thirds of it.
 - Otherwise a line is one guess. "Is it a" and the like are ignored, and several words are refused.
 - A guess releases one clue at most. Repeating one changes nothing, even after a chat.
+- Two words end on the same sound if they agree from the last vowel on, whatever the stress. So
+  PALACE and KISS both end like APPRENTICE.
 - One word can be stuck in meaning, and one in sound. Her own wrong word sticks if it's said back.
 - A chat brings back every clue that was held back. If there are none, it brings the next of: the
   rhythm, a wrong word, each recollection, the number of letters, and then the letters one by one.
