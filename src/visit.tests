@@ -108,6 +108,16 @@ test "she stresses CAROUSEL at the end, as she would in Leeds" {
   expect replies("lapel", "carousel")[0].contains("It rhymes with CAROUSEL")
 }
 
+test "SCARED isn't taken for SCAR, so it can't get stuck" {
+  said = replies("cataract", "flu cough scared /notes")
+  expect said[2].contains("not a word I keep in stock")
+  expect not said[3].contains("SCAR")
+}
+
+test "she knows TAPPED as well as she knows TAP" {
+  expect replies("barometer", "tapped") == replies("barometer", "tap")
+}
+
 test "the notes don't call a guess cold after it earned a clue" {
   said = replies("lapel", "crease /notes")
   expect said[0].contains("It's where the cloth turns back on itself.")
