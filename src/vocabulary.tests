@@ -14,6 +14,47 @@ test "a word is found by any spelling, with or without an ending" {
   expect found(each("", "s", "needl", "xyzzy")) is none
 }
 
+// Whether it's one syllable that ends in a single vowel and a single consonant, as TAP does.
+fn is_short(word: Word) -> Bool {
+  [before, vowel, last] = (" " + word.spelling).last_bytes(3).bytes else return false
+  word.sound.rhythm().syllables == 1
+    and not "aeiou".has(before)
+    and "aeiou".has(vowel)
+    and not "aeiouwxy".has(last)
+}
+
+test "a short word doubles its last letter, and isn't taken for one with a silent E" {
+  for word in words.filter(word => is_short(word)) {
+    doubled = "{word.spelling}{word.spelling.last_bytes(1)}"
+    for ending in ["ed", "ing"] {
+      expect found("{word.spelling}{ending}") != word.spelling
+      expect word.answers_to("{doubled}{ending}")
+    }
+  }
+}
+
+test "a word takes ES after a hiss, but not after another consonant" {
+  for word in words {
+    is_hissed = ["s", "x", "z", "ch", "sh"].any(hiss => word.spelling.ends_with(hiss))
+    if not "aeiouy".has(word.spelling[word.spelling.size - 1]) {
+      expect (word.spelling, word.answers_to("{word.spelling}es")) == (word.spelling, is_hissed)
+    }
+  }
+}
+
+test "a word drops a silent E before ING, and changes a last Y before ES and ED" {
+  for word in words {
+    if word.spelling.strip_suffix("e") is some(stem) {
+      expect (word.spelling, word.answers_to("{stem}ing"))
+        == (word.spelling, not stem.ends_with("e"))
+    }
+
+    if word.spelling.strip_suffix("y") is some(stem) {
+      expect word.answers_to("{stem}ies") and word.answers_to("{stem}ied")
+    }
+  }
+}
+
 test "a heading gives its senses to the words below it" {
   [pin, bee] = parse("[tool sewing]\npin pin sharp\n\n[insect]\nbee bee\n") else panic("two words")
   expect pin.meaning == meaning.of(["tool", "sewing", "sharp"])
