@@ -19,11 +19,11 @@ pub type Heard =
 pub fn names(line: Str, target: Word) -> Bool {
   claim if line == target.spelling { result }
 
-  typed = words_in(line)
+  (typed, forms) = (words_in(line), target.forms())
   target.answers_to(line)
-    or typed.any(word => target.answers_to(word))
-    or target.answers_to(typed.join(""))
-    or target.answers_to(without_padding(typed).join(""))
+    or typed.any(word => forms.has(word))
+    or forms.has(typed.join(""))
+    or forms.has(without_padding(typed).join(""))
 }
 
 // She listens for the word first, so that nothing else on the line can hide it.

@@ -2,6 +2,7 @@
 //
 // A line there is a word's spellings, its respelling and its senses, as in `colour/color KU-lur
 // look`. A line in brackets gives senses to all of the words below it, up to the next such line.
+import ./endings
 import ./meaning { Meaning }
 import ./sound { Sound }
 
@@ -18,40 +19,25 @@ pub fn Word.closeness(self, other: Word, channel: Channel) -> Int {
   }
 }
 
-// Whether `typed` is this word, in any of its spellings, with or without an ending.
+// Each way to type the word: any of its spellings, with or without an ending.
+pub fn Word.forms(self) -> List<Text> {
+  claim result.has(@spelling)
+
+  spellings = [@spelling] + @other_spellings
+  spellings + spellings.flat_map(spelling => endings.added_to(spelling))
+}
+
 pub fn Word.answers_to(self, typed: Str) -> Bool {
   claim if typed == @spelling { result }
 
-  typed == @spelling or stems(typed).any(stem => stem == @spelling or @other_spellings.has(stem))
-}
-
-// Each ending, and what the word may have had in its place. "Tapes" is "tape" before it's "tap".
-const endings: List<(Str, Str)> = [
-  ("", ""),
-  ("s", ""),
-  ("es", ""),
-  ("ies", "y"),
-  ("ing", "e"),
-  ("ing", ""),
-  ("ed", "e"),
-  ("ed", ""),
-]
-
-fn stems(typed: Str) -> List<Text> {
-  endings.filter_map(((ending, replaced)) => "{try typed.strip_suffix(ending)}{replaced}")
+  @forms().has(typed)
 }
 
 const word_lists: [(Str, Str)] = embed "words/"
 pub const words: List<Word> = word_lists.flat_map(((_, text)) => parse(text))
 const positions: Map<Text, Int> = index(words)
 
-pub fn find(typed: Str) -> read Word? {
-  for stem in stems(typed) {
-    if positions.get(stem) is some(position) { return words[position] }
-  }
-
-  none
-}
+pub fn find(typed: Str) -> read Word? { words[try positions.get(typed)] }
 
 type BadEntry = incomplete(Text) | listed_twice(Text)
 
@@ -79,13 +65,20 @@ fn parse(text: Str) -> List<Word> {
 }
 
 fn index(listed: [Word]) -> Map<Text, Int> {
-  var by_spelling = Map<Text, Int>()
+  var by_form = Map<Text, Int>()
   for position, word in listed {
     for spelling in [word.spelling] + word.other_spellings {
-      if by_spelling.has(spelling) { fail BadEntry.listed_twice(spelling) }
-      by_spelling[spelling] = position
+      if by_form.has(spelling) { fail BadEntry.listed_twice(spelling) }
+      by_form[spelling] = position
     }
   }
 
-  by_spelling
+  // These come second, so that GLASSES is itself, and not GLASS with an ending.
+  for position, word in listed {
+    for form in word.forms() {
+      if not by_form.has(form) { by_form[form] = position }
+    }
+  }
+
+  by_form
 }

@@ -14,11 +14,11 @@ test "a word is found by any spelling, with or without an ending" {
   expect found(each("", "s", "needl", "xyzzy")) is none
 }
 
-// Whether it's one syllable that ends in a single vowel and a single consonant, as TAP does.
+// Whether it's written as one syllable that ends in one vowel and one consonant, as TAP is.
 fn is_short(word: Word) -> Bool {
   [before, vowel, last] = (" " + word.spelling).last_bytes(3).bytes else return false
-  word.sound.rhythm().syllables == 1
-    and not "aeiou".has(before)
+  vowel_groups(word.spelling) == 1
+    and not "aeiouy".has(before)
     and "aeiou".has(vowel)
     and not "aeiouwxy".has(last)
 }

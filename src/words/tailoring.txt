@@ -20,13 +20,13 @@ treadle TRE-dul machine foot push
 iron AI-urn heat flat metal clothing
 
 [sewing]
-sew/sewing soh action make fasten
+sew soh action make fasten
 stitch stich fasten string small
 thread thred material string long
 yarn yarn material string wool
 darn darn action wool
 mend mend action help
-knit/knitting nit action make wool
+knit nit action make wool
 weave weev action make cloth
 crochet KROH-shay action make wool
 embroidery/embroider im-BROY-du-ree art pattern cloth

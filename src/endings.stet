@@ -1,0 +1,38 @@
+// How English spells a word with S, ED or ING on the end.
+
+const vowels = ascii_set("aeiou")
+
+// Returns the word with each ending. Where people spell one in two ways, it has both.
+pub fn added_to(word: Str) -> List<Text> {
+  var forms: List<Text> = ["{word}s"]
+  if ["s", "x", "z", "ch", "sh", "i", "o"].any(last => word.ends_with(last)) {
+    forms.push("{word}es")
+  }
+
+  if word.strip_suffix("y") is some(stem) { forms += ["{stem}ies", "{stem}ied"] }
+  for stem in stems(word) { forms += ["{stem}ed", "{stem}ing"] }
+  forms
+}
+
+// What ED and ING can be added to.
+fn stems(word: Str) -> List<Text> {
+  if word.ends_with("ee") { return [word] }
+  if word.strip_suffix("e") is some(stem) { return [stem, word] }
+
+  [.., before, vowel, last] = word.bytes else return [word]
+  if vowels.has(before) or not vowels.has(vowel) or vowels.has(last) or "wxy".has(last) {
+    return [word]
+  }
+
+  // A word of one syllable has to double its last letter, or SCAR would be "scared".
+  doubled = "{word}{Char(last)}"
+  if word.bytes.count(letter => vowels.has(letter) or letter == 'y') == 1 {
+    [doubled]
+  } else {
+    [doubled, word]
+  }
+}
+
+expect added_to("tap") == ["taps", "tapped", "tapping"]
+expect added_to("patch") == ["patchs", "patches", "patched", "patching"]
+expect added_to("lapel") == ["lapels", "lapelled", "lapelling", "lapeled", "lapeling"]
