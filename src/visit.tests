@@ -118,6 +118,13 @@ test "she knows TAPPED as well as she knows TAP" {
   expect replies("barometer", "tapped") == replies("barometer", "tap")
 }
 
+test "FIDDLE is judged by its own sound, and not by VIOLIN's" {
+  said = replies("thimble", "fiddle violin /notes")
+  expect said[0].contains("It ends on the same sound as FIDDLE")
+  expect not said[1].contains("We've had")
+  expect said[2].contains("Warm in sound, nearest first: FIDDLE.")
+}
+
 test "the notes don't call a guess cold after it earned a clue" {
   said = replies("lapel", "crease /notes")
   expect said[0].contains("It's where the cloth turns back on itself.")
