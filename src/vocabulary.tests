@@ -1,4 +1,5 @@
 import ./comparing
+import ./edits
 import ./story
 
 fn found(typed: Str) -> Text? { (try find(typed)).spelling }
@@ -90,6 +91,24 @@ test "every word has about as many syllables as its spelling suggests" {
   doubtful =
     words.filter(word => (word.sound.rhythm().syllables - vowel_groups(word.spelling)).abs() > 1)
   expect doubtful.map(word => word.spelling) == []
+}
+
+const irregular_plurals = "children feet gladioli leaves men mice teeth women"
+
+// She goes by a line's one pronunciation, so a word that sounds different needs a line of its own.
+test "a word's other spellings are the same spoken word, or its plural" {
+  var strangers = List<Text>()
+  for word in words {
+    for other in word.other_spellings.filter(other => not irregular_plurals.words().has(other)) {
+      changes =
+        edits.distance(other.bytes, word.spelling.bytes, 1, (a, b) => if a == b { 0 } else { 1 })
+      if vowel_groups(other) != vowel_groups(word.spelling) or changes > word.spelling.size / 2 {
+        strangers.push(other)
+      }
+    }
+  }
+
+  expect strangers.join(" ") == ""
 }
 
 // If the target is one that she loses, her own ranking has to agree.
