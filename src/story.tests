@@ -209,7 +209,7 @@ table closings(spelling: Str) -> Str {
   "ventriloquist" => "ist est yst"
   "chandelier"    => "eer ear ier ere ir revers"
   "metronome"     => "ome omb"
-  "confetti"      => "y i ee ea e"
+  "confetti"      => "y i ee ea e tv"
   "kaleidoscope"  => "ope oap"
   "gondola"       => "a"
   "chrysanthemum" => "um om em umn sm thm"

@@ -2,6 +2,7 @@
 //
 // A line there is a word's spellings, its respelling and its senses, as in `colour/color KU-lur
 // look`. A line in brackets gives senses to all of the words below it, up to the next such line.
+// A line has only one sound, so a synonym needs a line of its own. An irregular plural doesn't.
 import ./endings
 import ./meaning { Meaning }
 import ./sound { Sound }

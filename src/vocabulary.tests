@@ -80,6 +80,8 @@ test "every spelling is in lower-case letters, and finds its own word" {
 // A rough count from the letters alone, to catch a respelling that's on the wrong line or has lost
 // a piece.
 fn vowel_groups(spelling: Str) -> Int {
+  if spelling.bytes.all(letter => consonants.has(letter)) { return spelling.size }  // as in TV
+
   has_sounded_ending = ["ble", "gle", "tle", "tre"].any(ending => spelling.ends_with(ending))
   sounded = if has_sounded_ending { spelling } else { spelling.trim_suffix("e") }
   sounded.replace("ia", "iha").split_in(consonants).count(group => not group.is_empty())

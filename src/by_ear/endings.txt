@@ -1,31 +1,31 @@
 [-ul, as in thimble]
 angel animal ankle apple barrel battle bauble beautiful beetle bible bicycle bottle bubble buckle
-camel candle carnival castle cathedral chapel chisel circle collectable coracle cradle crystal
-cymbal dangle dial disciple drizzle eagle flannel funeral funnel handle honeysuckle hospital humble
-icicle jewel jungle kettle knuckle label ladle little marble medal metal model monocle mumble muscle
-needle nimble oracle original paddle pencil petal pupil purple puzzle rattle riddle ruffle sandal
-shovel shuttle signal simple sparkle spindle spiral sprinkle squirrel sundial symbol table tassel
-temple thimble thistle tinsel towel travel treadle triangle trowel tumble tunnel turtle uncle
-valuable vegetable vehicle whistle
+camel candle carnival castle cathedral chapel chisel circle collectable colourful coracle cradle
+crystal cymbal dangle dial disciple drizzle eagle fiddle flannel funeral funnel handle honeysuckle
+hospital humble icicle jewel jungle kettle knuckle label ladle little marble medal metal model
+monocle mumble muscle needle nimble oracle original paddle pencil people petal pupil purple puzzle
+rattle riddle ruffle sandal sentimental shovel shuttle signal simple sparkle spindle spiral sprinkle
+squirrel sundial symbol table tassel temple thimble thistle tinsel towel travel treadle triangle
+trowel tumble tunnel turtle uncle valuable vegetable vehicle whistle
 
 [-ur, as in barometer]
 actor altimeter amateur ancestor anchor anemometer anger armour aster badger baker banner barometer
-beginner blazer blister bomber brother butcher butter calendar cancer carpenter caterpillar
+beginner blazer blister blur bomber brother butcher butter calendar cancer carpenter caterpillar
 cauliflower cellar choir chronometer cobbler colander collar colour computer conductor conjurer
 container copper corner cover cucumber customer cutter cylinder dancer daughter diameter dinner
-doctor draper dressmaker entertainer farmer father feather fever figure finger fire floater flower
-fur furniture future gardener glider glitter grandfather grandmother haberdasher hammer hanger
-harbour heather helicopter helper hour hygrometer impersonator indenture jester juggler jumper
-junior kilometre labourer ladder lavender lawyer learner leather letter lever liver lobster lodger
-lustre magnifier manometer master measure meter milliner mirror mother motor neighbour newspaper
-november number odometer otter paper paraglider parameter paratrooper partner pedometer pepper
-performer perimeter pewter picture plaster plumber poster power pressure prisoner projector razor
-recorder remember river rubber ruler sailor sampler saucer scatter scholar schooner scooter
-screwdriver sculpture shoulder shower silver singer sister slipper soldier sorcerer spanner
-speedometer spider spitfire steamer stranger streamer sugar summer sunflower sweater tailor teacher
-teenager temperature theatre thermometer threader thunder ticker tiger timer tower tractor trawler
-treasure tumour tuner tutor typewriter ulcer ventilator viewmaster waiter water weather weaver
-whisper winter wire worker writer
+doctor draper dressmaker embroider entertainer farmer father feather fever figure finger fire
+floater flower fur furniture future gardener glider glitter grandfather grandmother haberdasher
+hammer hanger harbour heather helicopter helper hour hygrometer impersonator indenture jester
+juggler jumper junior kilometre labourer ladder lavender lawyer learner leather letter lever liver
+lobster lodger lustre magnifier manometer master measure meter milliner mirror mother motor
+neighbour newspaper november number odometer otter paper paraglider parameter paratrooper partner
+pedometer pepper performer perimeter pewter picture plaster plumber poster power pressure prisoner
+projector protector razor recorder remember river rubber ruler sailor sampler saucer scatter scholar
+schooner scooter screwdriver sculpture shoulder shower silver singer sister slipper soldier sorcerer
+spanner speedometer spider spitfire steamer stranger streamer sugar summer sunflower sweater tailor
+teacher teenager temperature theatre thermometer threader thunder ticker tiger timer tower tractor
+trawler treasure tumour tuner tutor typewriter ulcer ventilator viewmaster waiter water weather
+weaver whisper winter wire worker writer zipper
 
 [-oot, as in parachute]
 boot flute fruit lute parachute recruit root suit
@@ -55,14 +55,15 @@ revers souvenir sphere year
 comb dome gnome home metronome rome
 
 [-ee, as in confetti]
-allergy anemone army baby balcony battery bee blurry body canary candy canopy carry cemetery
-ceremony cherry chimney city coffee confectionery confetti country daisy deputy diary dictionary
-dinghy dirty dogsbody donkey dowry dummy effigy embroidery employee empty factory family fancy ferry
-funny gallery graffiti gravity happy heavy history holly honey italy ivory ivy journey key kidney
-knee lackey lady legacy library lily lorry macaroni marquee martini melody memory mercury milky
-money monkey navy pansy party pea peony pony poppy pretty puppy ruby scenery sea secretary see
-sherry shiny skivvy spaghetti steady story strawberry study surgery sweetpea symmetry tapestry taxi
-tea teddy tiny toffee trainee tree trophy turkey ugly ukulele understudy valley whisky
+allergy anemone army baby balcony battery bee belly blurry body canary candy canopy carry cemetery
+ceremony cherry chimney city cloudy coffee confectionery confetti country daisy deputy diary
+dictionary dinghy dirty dogsbody donkey dowry dummy effigy embroidery employee empty factory family
+fancy ferry foggy funny gallery graffiti granny gravity hanky happy hazy heavy history holly honey
+italy ivory ivy jewellery jewelry journey key kidney knee lackey lady legacy library lily lorry
+macaroni marquee marry martini melody memory mercury milky misty money monkey navy pansy party pea
+peony pony poppy pretty puppy ruby scenery sea secretary see sherry shiny skivvy spaghetti steady
+story strawberry study surgery sweetpea symmetry tapestry taxi tea teddy tiny toffee trainee tree
+trophy turkey tv ugly ukulele understudy valley whisky
 
 [-ohp, as in kaleidoscope]
 envelope gyroscope hope horoscope kaleidoscope microscope periscope rope soap stereoscope

@@ -12,8 +12,8 @@ clue small: You could have lost it in an egg cup.
 clue hollow: It was hollow. Grandad took his rum in it, once.
 clue push: You pushed with it, when the cloth was thick.
 clue hand: You wore it on the end of one finger.
-tie for: sew stitch darn mend embroidery tapestry sampler quilt patch hem seam needle pin bodkin
-  thread cloth fabric push prick protect guard
+tie for: sew stitch darn mend embroidery embroider tapestry sampler quilt patch hem seam needle pin
+  bodkin thread cloth fabric push prick protect protection protector guard
 tie made of: metal silver steel brass copper pewter gold tin porcelain china leather
 tie found with: finger fingertip fingernail thumb knuckle hand tailor seamstress dressmaker
   haberdasher
@@ -38,12 +38,12 @@ clue dial: It had a face and a pointer, and words where you'd expect numbers.
 clue predict: It knew about tomorrow before we did.
 clue weather: One of the words on it was Stormy.
 tie for: weather forecast predict warn measure pressure air atmosphere climate storm rain wind gale
-  hurricane tornado blizzard breeze thunder lightning shower drizzle snow hail frost fog cloud
-  sunshine mist wet dry
+  hurricane tornado blizzard breeze thunder lightning shower drizzle snow hail frost fog foggy cloud
+  cloudy sunshine mist misty wet dry
 tie made of: mercury glass wood brass dial needle tube
 tie found with: wall hall meteorologist sailor fisherman ship
 tie like: weatherglass barograph manometer altimeter thermometer hygrometer anemometer weathervane
-  gauge meter clock banjo
+  vane gauge meter clock banjo
 sequel: The barometer. On the ninth of November he tapped it, and it dropped like a stone, and he
   stood a good while. But we owed for the coal. They found the boat's name board at Filey. Mother
   turned the thing to the wall and we never had weather in that house again.
@@ -64,11 +64,11 @@ clue rope: It had cords all round the edge, in a terrible tangle.
 clue protect: It had saved some lad's life in the night.
 clue sky: It hadn't come by road.
 clue fall: The whole point of it was to come down slowly.
-tie for: fall drop descend jump dive float glide drift fly skydiving save rescue escape protect safe
-  gravity land
+tie for: fall drop descend jump dive float glide drift fly flight skydiving skydive save rescue
+  escape protect protection protector safe gravity land
 tie made of: silk nylon cloth fabric canvas canopy cord rope string harness ripcord
-tie found with: sky air cloud aeroplane aircraft bomber spitfire pilot airman paratrooper soldier
-  army war
+tie found with: sky air cloud cloudy aeroplane airplane plane aircraft bomber spitfire pilot airman
+  paratrooper soldier army war
 tie like: balloon umbrella parasol paraglider glider kite sail wing tent dome jellyfish mushroom
   lifejacket sheet
 sequel: Parachute! Pure silk. She walked home past the constable looking eight months gone, and two

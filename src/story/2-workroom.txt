@@ -36,11 +36,11 @@ clue clothing: He was the best dressed fellow in Leeds, and didn't own a stitch.
 clue sewing: You could stick a pin in him and he'd not complain.
 clue show: He was there to be looked at. It's the French-looking word for it that I want.
 clue shop: He stood in the shop window with a price on his cuff.
-tie for: display show wear clothes garment fashion outfit dress suit costume sew
+tie for: display show wear clothes clothing garment fashion outfit dress suit costume sew
 tie made of: plastic plaster wood wax
-tie found with: shop window tailor dressmaker seamstress draper
-tie like: dummy model figure form body torso bust statue waxwork effigy doll scarecrow person man
-  woman
+tie found with: shop store window tailor dressmaker seamstress draper
+tie like: dummy model figure form body torso bust statue waxwork effigy doll scarecrow person people
+  man woman
 sequel: A mannequin. I made my first whole suit on Gerald, at night, out of ends. Mr Adler came down
   one morning and walked round it twice, and I waited for the sigh, and it didn't come. He put it in
   the window for the Coronation.

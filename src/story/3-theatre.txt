@@ -16,7 +16,7 @@ clue figure: The small suit needed a slit up the back, for his arm.
 tie for: speak talk voice throw pretend imitate trick illusion joke laugh funny act performance show
 tie found with: dummy puppet doll marionette mouth lip throat tongue stage theatre audience
   pantomime matinee figure
-tie like: puppeteer impressionist impersonator mimic comedian entertainer performer
+tie like: puppeteer impressionist impersonator mimic comedian comic entertainer performer
 sequel: Ventriloquist. And at the fitting the little one looked me up and down and said, he thinks
   you're smashing, but he'll never say. Mr Valentine went scarlet and told him to be quiet. I'm the
   only woman I know who's had to let a block of wood down gently.

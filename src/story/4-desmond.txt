@@ -12,9 +12,10 @@ clue wedding: The minister has a notice up about it, by the gate.
 clue paper: It's only paper. Little bells and horseshoes.
 clue fall: It comes down like snow.
 clue throw: People throw it at you, and you're meant to be pleased.
-tie for: throw toss scatter sprinkle fall celebration colour
+tie for: throw toss scatter sprinkle fall celebration colour colourful
 tie made of: paper tissue
-tie found with: wedding marriage bride groom bridesmaid church chapel party parade carnival ceremony
+tie found with: wedding marriage marry bride groom bridesmaid church chapel party parade carnival
+  ceremony
 tie like: rice petal blossom snow snowflake blizzard shower streamer glitter sequin horseshoe
 sequel: Confetti. So we came out to an empty street. And there stood Mr Adler, who'd come on three
   buses, with a pillowcase. He'd sat up all night with the pinking shears and his whole book of
@@ -36,7 +37,8 @@ clue colour: It had all my odd beads and sequins in the end, every colour.
 clue turn: You turned it, and everything tumbled.
 clue look: You shut one eye, and pointed it at the window.
 clue pattern: It never made the same pattern twice.
-tie for: look see pattern colour symmetry shape reflection illusion light turn twist spin play
+tie for: look see pattern colour colourful symmetry shape reflection illusion light turn twist spin
+  play
 tie made of: mirror glass tube cylinder cardboard bead sequin lens prism
 tie found with: eye child
 tie like: toy telescope spyglass viewmaster stereoscope zoetrope mosaic rainbow snowflake
@@ -61,7 +63,7 @@ clue water: I trailed my fingers, till I saw what was floating by.
 clue italy: Well, it was Venice. What else would you be in?
 tie for: ride row travel journey float romance love honeymoon carry push
 tie made of: wood
-tie found with: venice italy canal lagoon river water bridge gondolier oar pole paddle
+tie found with: venice italy italian canal lagoon river water bridge gondolier oar pole paddle
 tie like: boat punt canoe rowboat skiff
 sequel: A gondola. And the man started singing, and I saw Desmond's face, because he was a quarter
   tone flat. He bore it as far as the Rialto. Then he stood up and gave him the note, and they did the

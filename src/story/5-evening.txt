@@ -37,10 +37,10 @@ clue cover: They used to say you had to wait till it was ripe.
 clue cloudy: It was like living behind a net curtain.
 clue look: I couldn't thread a needle, and lamps all had haloes.
 clue eye: I had one in the left eye, and another coming in the right.
-tie found with: eye lens retina cornea pupil iris macula eyelid sight vision see look age old
-  optician surgeon surgery operation spectacles glasses
-tie like: cloud fog mist haze blurry opaque milky dull fade film veil curtain waterfall blindness
-  glaucoma myopia astigmatism floater
+tie found with: eye lens retina cornea pupil iris macula eyelid sight eyesight vision see look age
+  old optician surgeon surgery operation spectacles glasses
+tie like: cloud cloudy fog foggy mist misty haze hazy blurry blur opaque milky dull fade film veil
+  curtain waterfall blindness blind glaucoma myopia astigmatism floater
 sequel: A cataract. They took the pad off and I nearly fell over. Blue! I'd forgotten all about it. I
   came home and saw the state of my own hems, and I unpicked seven years' work and wrote to everybody.
   Some of it was grief, mind. But it's as well to know how much.
@@ -61,13 +61,13 @@ clue memory: It's got people in it, if you see what I mean.
 clue give: You never really own it. You have it handed to you, and you hand it on.
 clue death: It generally changes hands after a funeral.
 clue family: It comes down the family. There's a bit of a weaving shed in the word.
-tie for: keep inherit bequeath give pass remember memory sentiment nostalgia
-tie found with: ancestor descendant heir grandmother grandfather mother father parent will death
-  funeral attic
+tie for: keep inherit bequeath give pass remember memory sentiment sentimental nostalgia
+tie found with: ancestor descendant heir grandmother granny grandma grandfather mother mum father
+  dad parent will death funeral attic
 tie part of: family inheritance legacy bequest estate birthright dowry heritage tradition generation
   history past
-tie like: keepsake memento souvenir relic antique treasure gift jewel locket old vintage precious
-  valuable ancient
+tie like: keepsake memento souvenir relic antique treasure gift jewel jewellery jewelry locket old
+  vintage precious valuable ancient
 sequel: An heirloom. I said, it is not, it's a thimble. I've the sheep's wool ready. I shall shut her
   fist round it and say, that's your living, don't swallow it. And if I've lost the word by Sunday,
   well, you've got it now. You've got all of them. That's why I've been so slow with your hem.

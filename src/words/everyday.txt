@@ -9,7 +9,8 @@ row roh boat push
 float floht water air
 sink singk water fall
 drift drift move air
-fly/flight flai fly sky air
+fly flai fly sky air
+flight flait fly sky air
 glide glaid fly air
 fall fawl fall
 drop drop fall
@@ -48,7 +49,9 @@ cover KU-vur cover
 wrap rap cover paper
 wear wair clothing
 hide haid cover pretend
-protect/protection/protector pru-TEKT protect
+protect pru-TEKT protect
+protection pru-TEK-shun protect
+protector pru-TEK-tur protect
 guard gard protect
 save sayv protect keep
 rescue RES-kyoo protect help
@@ -191,7 +194,8 @@ dry drai weather
 bright brait light
 dark dark black
 clear kleer glass look
-blurry/blur BLU-ree look cloudy
+blurry BLU-ree look cloudy
+blur blur look cloudy
 opaque oh-PAYK look cloudy
 milky MIL-kee cloudy white
 loud lowd sound
@@ -230,7 +234,8 @@ sick sik illness
 tired TAI-urd sleep
 
 [colour]
-colour/color/colourful/colorful KU-lur look
+colour/color KU-lur look
+colourful/colorful KU-lur-ful look
 red red red
 pink pingk red
 yellow YE-loh yellow
@@ -283,7 +288,8 @@ shadow SHA-doh light black
 fire FAI-ur heat light
 heat heet heat
 smoke smohk air cloudy
-sight/eyesight sait look eye
+sight sait look eye
+eyesight AI-sait look eye
 vision VI-zhun look eye
 reflection ri-FLEK-shun look light glass
 illusion i-LOO-zhun look pretend

@@ -9,7 +9,8 @@ altimeter AL-ti-mee-tur aircraft air dial
 speedometer spee-DO-mi-tur vehicle move dial
 pedometer pi-DO-mi-tur foot move
 thermostat THUR-mu-stat heat wall dial
-weathervane/vane WE-dhur-vayn weather blow turn metal
+weathervane WE-dhur-vayn weather blow turn metal
+vane vayn weather blow turn metal
 gauge gayj dial
 meter MEE-tur dial machine
 dial DAI-ul dial round
@@ -221,8 +222,10 @@ wheel weel vehicle turn round
 pendulum PEN-dyu-lum time swing rhythm hang
 clockwork KLOK-wurk time turn toy
 radio RAY-dee-oh sound speak home
-television/tv TE-li-vi-zhun look show home
-telephone/phone TE-li-fohn speak ear
+television TE-li-vi-zhun look show home
+tv tee-VEE look show home
+telephone TE-li-fohn speak ear
+phone fohn speak ear
 microphone MAI-kru-fohn speak sound theatre
 gramophone GRA-mu-fohn music sound turn
 projector pru-JEK-tur light look show

@@ -176,7 +176,8 @@ parakeet PA-ru-keet fly colour small
 canary ku-NAIR-ee fly yellow
 pelican PE-li-kun fly water large
 penguin PENG-gwin water cold
-gull/seagull gul fly water white
+gull gul fly water white
+seagull SEE-guhl fly water white
 swan swon water white
 duck duk water farm
 goose goos water farm
@@ -217,10 +218,14 @@ hail hayl sky fall cold small
 ice ais water cold
 frost frost cold white
 icicle AI-si-kul hang cold sharp
-cloud/cloudy klowd sky cloudy white
-fog/foggy fog air cloudy
-mist/misty mist water cloudy
-haze/hazy hayz heat cloudy
+cloud klowd sky cloudy white
+cloudy KLOW-dee sky cloudy white
+fog fog air cloudy
+foggy FO-gee air cloudy
+mist mist water cloudy
+misty MIS-tee water cloudy
+haze hayz heat cloudy
+hazy HAY-zee heat cloudy
 rainbow RAYN-boh sky colour light
 hurricane HU-ri-kun air blow large
 tornado tor-NAY-doh air blow turn

@@ -1,5 +1,6 @@
 [person]
-person/people PUR-sun
+person PUR-sun
+people PEE-pul
 man/men man male
 woman/women WUU-mun female
 boy boy male young
@@ -46,8 +47,10 @@ fool fool funny
 guest gest party
 
 [person family]
-mother/mum MU-dhur female
-father/dad FAH-dhur male
+mother MU-dhur female
+mum mum female
+father FAH-dhur male
+dad dad male
 parent PAIR-unt love
 daughter DAW-tur female young
 son sun male young
@@ -56,7 +59,9 @@ brother BRU-dhur male
 aunt ahnt female
 uncle UNG-kul male
 cousin KU-zun
-grandmother/granny/grandma GRAN-mu-dhur female old
+grandmother GRAN-mu-dhur female old
+granny GRA-nee female old
+grandma GRAN-mah female old
 grandfather GRAN-fah-dhur male old
 husband HUZ-bund wedding male
 wife waif wedding female
@@ -142,7 +147,8 @@ waiter WAY-tur help food
 mechanic mi-KA-nik machine
 engineer en-ji-NEER machine make
 plumber PLU-mur water make
-policeman/police pu-LEES-mun law
+policeman pu-LEES-mun law
+police pu-LEES law
 airman AIR-mun aircraft war
 tuner TYOO-nur music ear
 meteorologist mee-tee-u-RO-lu-jist weather predict
@@ -156,7 +162,8 @@ mimic MI-mik speak pretend
 mime maim pretend move
 actor AK-tur speak pretend
 actress AK-tris speak pretend female
-comedian/comic ku-MEE-dee-un speak funny
+comedian ku-MEE-dee-un speak funny
+comic KO-mik speak funny
 clown klown fair funny
 jester JES-tur funny old
 magician mu-JI-shun pretend hand
@@ -204,7 +211,8 @@ breast brest chest
 heart hart chest love rhythm
 pulse puls rhythm medicine
 waist wayst waist
-stomach/belly STU-muk waist food
+stomach STU-muk waist food
+belly BE-lee waist food
 appendix u-PEN-diks waist medicine
 arm arm hand long
 elbow EL-boh hand fold
@@ -250,9 +258,12 @@ astigmatism u-STIG-mu-ti-zum eye look
 conjunctivitis kun-jungk-ti-VAI-tis eye red
 stye stai eye small
 squint skwint eye look turn
-blindness/blind BLAIND-nis eye look black
-deafness/deaf DEF-nis ear sound
-illness/ill IL-nis bad
+blindness BLAIND-nis eye look black
+blind blaind eye look black
+deafness DEF-nis ear sound
+deaf def ear sound
+illness IL-nis bad
+ill il bad
 disease di-ZEEZ bad
 infection in-FEK-shun bad
 fever FEE-vur heat
@@ -305,11 +316,13 @@ anger ANG-gur heat bad
 pain payn illness bad
 shame shaym bad
 nostalgia no-STAL-ju memory old
-sentiment/sentimental SEN-ti-munt memory love
+sentiment SEN-ti-munt memory love
+sentimental sen-ti-MEN-tul memory love
 
 [event]
 wedding WE-ding wedding church party love
-marriage/marry MA-rij wedding family law love
+marriage MA-rij wedding family law love
+marry MA-ree wedding family law love
 honeymoon HU-nee-moon wedding travel love
 engagement in-GAYJ-munt wedding love
 christening KRI-su-ning church family young

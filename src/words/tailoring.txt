@@ -29,7 +29,8 @@ mend mend action help
 knit nit action make wool
 weave weev action make cloth
 crochet KROH-shay action make wool
-embroidery/embroider im-BROY-du-ree art pattern cloth
+embroidery im-BROY-du-ree art pattern cloth
+embroider im-BROY-dur art pattern cloth
 tapestry TA-pi-stree art cloth wall hang
 sampler SAM-plur art cloth learn
 patch pach cloth cover small
@@ -70,7 +71,8 @@ gargoyle GAR-goyl church stone
 gnome nohm garden small still
 
 [clothing]
-clothes/clothing klohdhz cloth
+clothes klohdhz cloth
+clothing KLOH-dhing cloth
 garment GAR-munt cloth cover
 fashion FA-shun show shop
 costume KOS-tyoom theatre pretend
@@ -118,7 +120,8 @@ slipper SLI-pur foot soft
 belt belt waist fasten leather
 sash sash waist chest silk
 cummerbund KU-mur-bund waist party silk
-handkerchief/hanky HANG-kur-chif cloth fold clean small
+handkerchief HANG-kur-chif cloth fold clean small
+hanky HANG-kee cloth fold clean small
 breeches BRI-chiz leg old
 shorts shorts leg small
 braces BRAY-siz chest fasten
@@ -156,7 +159,8 @@ placket PLA-kit chest edge fasten
 epaulette/epaulet E-pu-let coat war ornament
 buttonhole BU-tun-hohl coat chest fasten small
 button BU-tun fasten small round
-zip/zipper zip fasten metal
+zip zip fasten metal
+zipper ZI-pur fasten metal
 buckle BU-kul fasten waist metal
 hem hem fold edge
 seam seem fasten edge
@@ -200,7 +204,9 @@ lace lays pattern edge white
 ribbon RI-bun ornament fasten silk long
 
 [jewel ornament]
-jewel/jewellery/jewelry JOO-ul precious
+jewel JOO-ul precious
+jewellery JOO-ul-ree precious
+jewelry JOO-ul-ree precious
 ring ring finger hand wedding metal round small
 necklace NEK-lis neck precious hang
 pendant PEN-dunt neck hang

@@ -38,7 +38,9 @@ harbour/harbor HAR-bur place protect
 
 [aircraft sky air]
 parachute/parashoot PA-ru-shoot fall protect war cloth rope silk white
-aeroplane/airplane/plane AIR-u-playn vehicle fly travel
+aeroplane AIR-u-playn vehicle fly travel
+airplane AIR-playn vehicle fly travel
+plane playn vehicle fly travel
 aircraft AIR-krahft vehicle fly
 glider GLAI-dur vehicle fly fall
 paraglider PA-ru-glai-dur fly fall cloth sport
@@ -49,7 +51,8 @@ bomber BO-mur vehicle fly war
 spitfire SPIT-fai-ur vehicle fly war
 rocket RO-kit vehicle fly heat
 airline AIR-lain fly travel
-skydiving/skydive SKAI-dai-ving fall sport
+skydiving SKAI-dai-ving fall sport
+skydive SKAI-daiv fall sport
 ripcord RIP-kord fall rope
 blimp blimp vehicle fly round
 jet jet vehicle fly move
@@ -61,9 +64,11 @@ taxi TAK-see travel money black
 bus bus travel large red
 tram tram travel machine
 train trayn travel machine long
-lorry/truck LO-ree carry large
+lorry LO-ree carry large
+truck truk carry large
 van van carry
-bicycle/bike BAI-si-kul travel turn foot
+bicycle BAI-si-kul travel turn foot
+bike baik travel turn foot
 scooter SKOO-tur machine italy small
 carriage KA-rij travel animal old
 cart kart carry farm wood
@@ -71,7 +76,8 @@ pram pram push young
 sledge slej cold wood
 tractor TRAK-tur farm machine
 ambulance AM-byu-luns medicine
-limousine/limo li-mu-ZEEN travel long black precious
+limousine li-mu-ZEEN travel long black precious
+limo LI-moh travel long black precious
 cab kab travel money
 coach kohch travel large
 rickshaw RIK-shaw travel asia
@@ -115,7 +121,8 @@ hotel hoh-TEL travel sleep
 station STAY-shun travel
 factory FAK-tu-ree work make machine
 mill mil work make cloth
-shop/store shop shop money
+shop shop shop money
+store stor shop money
 bank bangk money keep
 pub pub drink
 prison PRI-zun law
@@ -174,7 +181,8 @@ circus SUR-kus fair show
 carousel ka-ru-SEL fair turn animal
 grave grayv death
 cemetery SE-mi-tree death church
-italy/italian I-tu-lee italy travel
+italy I-tu-lee italy travel
+italian i-TAL-yun italy travel
 venice VE-nis italy water travel
 rome rohm italy church old
 byzantium bi-ZAN-tee-um church old
@@ -206,7 +214,8 @@ piano pee-A-noh keyboard wood large
 keyboard KEE-bord keyboard
 organ OR-gun keyboard church blow
 accordion u-KOR-dee-un keyboard fold air
-violin/fiddle vai-u-LIN string wood
+violin vai-u-LIN string wood
+fiddle FI-dul string wood
 cello CHE-loh string wood large
 guitar gi-TAR string wood
 mandolin man-du-LIN string italy
@@ -280,7 +289,8 @@ art art make
 picture PIK-chur look wall hang
 painting PAYN-ting look colour wall
 portrait POR-trit look person wall
-photograph/photo FOH-tu-grahf look memory paper
+photograph FOH-tu-grahf look memory paper
+photo FOH-toh look memory paper
 film film look show
 
 [document writing paper]
