@@ -29,6 +29,16 @@ test "she knows a word that's split where a piece looks like padding" {
   expect interpret("a p p r e n t i c e", word("apprentice")) == :the_word
 }
 
+test "she knows a split word in a longer line" {
+  line = each("could it be a para-chute?", "I think para chute", "para-chute, surely")
+  expect interpret(line, word("parachute")) == :the_word
+}
+
+test "two guesses with padding between them aren't one word" {
+  expect interpret(each("heir? maybe loom", "sun, perhaps flower"), word("heirloom"))
+    == :several_words
+}
+
 test "a guess may be padded, or written as two words" {
   expect heard(each("needle", "Needles?", "was it a needle", "it's her needle"))
     == :guess(word("needle"))
