@@ -1,4 +1,5 @@
 import ./samples { word }
+import ./story
 
 fn heard(line: Str) -> Heard { interpret(line, word("thimble")) }
 
@@ -37,6 +38,57 @@ test "she knows a split word in a longer line" {
 test "two guesses with padding between them aren't one word" {
   expect interpret(each("heir? maybe loom", "sun, perhaps flower"), word("heirloom"))
     == :several_words
+}
+
+type Filler = a | the | it | maybe | could | think | needle | xyzzy
+type Gap = space | hyphen | comma | soft_hyphen
+
+table written(gap: Gap) -> Str {
+  :space       => " "
+  :hyphen      => "-"
+  :comma       => ", "
+  :soft_hyphen => "\u{ad}"
+}
+
+fn said(fillers: [Filler]) -> Text { fillers.map(filler => filler.name).join(" ") }
+
+test "she knows each lost word, however it's split and whatever is around it" (
+  before: List<Filler>,
+  gaps: [Gap?; 16],
+  after: List<Filler>,
+) {
+  for passage in story.passages {
+    for form in passage.lost.word.forms() {
+      var split = ""
+      for at, letter in form.char_list() {
+        split.push_char(letter)
+        if gaps[at] is some(gap) { split.add(written(gap)) }
+      }
+
+      expect interpret("{said(before)} {split} {said(after)}", passage.lost.word) == :the_word
+    }
+  }
+}
+
+test "the two parts of a word aren't that word if there's another between them" (
+  pick: u16,
+  cut: u8,
+  between: Filler,
+) {
+  guess = vocabulary.words[Int(pick) % vocabulary.words.size]
+  for whole in [guess] + story.passages.map(passage => passage.lost.word) {
+    at = 1 + Int(cut) % (whole.spelling.size - 1)
+    (first, second) = (whole.spelling[..at], whole.spelling[at..])
+
+    // These would spell it after all, as "scissor the s" and "a a corn" do.
+    if whole.answers_to(first) or whole.forms().any(form => form.contains(between.name)) {
+      continue
+    }
+
+    line = "{first} {between.name} {second}"
+    expect not names(line, whole)
+    expect heard(line) != :guess(whole)
+  }
 }
 
 test "a guess may be padded, or written as two words" {
