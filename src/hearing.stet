@@ -19,11 +19,19 @@ pub type Heard =
 pub fn names(line: Str, target: Word) -> Bool {
   claim if line == target.spelling { result }
 
+  if target.answers_to(line) { return true }
+
   (typed, forms) = (words_in(line), target.forms())
-  target.answers_to(line)
-    or typed.any(word => forms.has(word))
-    or forms.has(typed.join(""))
-    or forms.has(without_padding(typed).join(""))
+  for start in 0..typed.size {
+    var joined = ""
+    for piece in typed[start..] {
+      joined.add(piece)
+      if forms.has(joined) { return true }
+      if not forms.any(form => form.starts_with(joined)) { break }
+    }
+  }
+
+  false
 }
 
 // She listens for the word first, so that nothing else on the line can hide it.
@@ -74,10 +82,14 @@ fn words_in(line: Str) -> List<Text> {
 
 const padding = "a an the is it was s her his your you do mean how what about maybe perhaps"
 
-// Leaves "needle" of "was it a needle".
-fn without_padding(words: [Text]) -> List<Text> {
-  words.filter(word => not padding.words().has(word))
+// Leaves "needle" of "was it a needle, perhaps". Padding between two words keeps them apart.
+fn without_padding(words: [Text]) -> [Text] {
+  first = words.find_where(word => not is_padding(word)) else return []
+  last = words.find_last_where(word => not is_padding(word)) else panic("there's a first")
+  words[first..=last]
 }
+
+fn is_padding(word: Str) -> Bool { padding.words().has(word) }
 
 // Allows one wrong letter for every four in the word, or anything after two thirds of it.
 fn is_misspelling(typed: Str, spelling: Str) -> Bool {

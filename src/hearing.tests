@@ -54,7 +54,7 @@ fn said(fillers: [Filler]) -> Text { fillers.map(filler => filler.name).join(" "
 
 test "she knows each lost word, however it's split and whatever is around it" (
   before: List<Filler>,
-  gaps: [Gap?; 16],
+  gaps: [Gap?; 20],
   after: List<Filler>,
 ) {
   for passage in story.passages {
