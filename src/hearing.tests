@@ -104,6 +104,10 @@ test "what isn't a guess" {
   expect heard(each("", "  ", "123", "is it a", "針")) == :nothing
 }
 
+test "LABEL is no misspelling of LAPEL, even after another word" {
+  expect interpret("price label", word("lapel")) == :several_words
+}
+
 test "commands" {
   expect heard(each("/chat", " /CHAT ", "Change the subject.", "hint")) == :command(:chat)
   expect heard("/notes") == :command(:notes)
