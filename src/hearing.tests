@@ -108,6 +108,16 @@ test "LABEL is no misspelling of LAPEL, even after another word" {
   expect interpret("price label", word("lapel")) == :several_words
 }
 
+test "no word of hers is a misspelling of a lost one, alone or after another word" {
+  for passage in story.passages {
+    mistaken = vocabulary.words.map(other => other.spelling).filter(other => {
+      [other, "cow {other}"].any(line => interpret(line, passage.lost.word) == :misspelling)
+    })
+
+    expect mistaken == []
+  }
+}
+
 test "commands" {
   expect heard(each("/chat", " /CHAT ", "Change the subject.", "hint")) == :command(:chat)
   expect heard("/notes") == :command(:notes)
