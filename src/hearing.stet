@@ -54,7 +54,8 @@ pub fn interpret(line: Str, target: Word) -> Heard {
     return :guess(word)
   }
 
-  if offered.any(word => is_misspelling(word, target.spelling)) { return :misspelling }
+  unknown = offered.filter(word => vocabulary.find(word) is none)
+  if unknown.any(word => is_misspelling(word, target.spelling)) { return :misspelling }
   if offered.size > 1 { :several_words } else { :unknown_word }
 }
 
