@@ -138,6 +138,7 @@ test "she puts a word with a particular tie nearer than one of the same broad so
     ("thimble", "hammer finger", "FINGER is nearer in meaning than HAMMER."),
     ("parachute", "shell balloon", "BALLOON is nearer in meaning than SHELL."),
     ("lapel", "sock crease", "CREASE is nearer in meaning than SOCK."),
+    ("lapel", "linen sock", "SOCK isn't as near in meaning as LINEN."),
     ("chandelier", "sofa ceiling", "CEILING is nearer in meaning than SOFA."),
   )
   expect replies(sought, typed)[1].contains(verdict)
