@@ -99,6 +99,33 @@ test "for every lost word, a particular tie is warm, and nearer than the same br
   }
 }
 
+// The words in each group are so alike that a tie to one is a tie to them all.
+const much_the_same = """
+  aeroplane airplane plane, air atmosphere, blind blindness, blur blurry, clothes clothing,
+  cloud cloudy, colour colourful, comedian comic, dress frock gown, embroider embroidery, fall drop,
+  father dad, fly flight, fog foggy mist misty haze hazy, gift present, grandmother granny grandma,
+  helper lackey drudge dogsbody, italy italian, jewel jewellery jewelry, man gentleman,
+  marriage marry, person people, protect protection protector, raincoat anorak,
+  see look sight eyesight vision, sentiment sentimental, shop store, skydive skydiving,
+  statue sculpture, tailor dressmaker seamstress, timer stopwatch, tube cylinder, weathervane vane,
+  woman lady, wool tweed linen flannel corduroy denim
+  """
+
+test "a passage that's tied to a word is tied to those that are much the same" {
+  var missed = List<Text>()
+  for passage in passages {
+    for group in much_the_same.split(',') {
+      alike = group.words().map(typed => known_word(typed))
+      if not alike.any(word => passage.lost.is_tied_to(word)) { continue }
+      for word in alike.filter(word => not passage.lost.is_tied_to(word)) {
+        missed.push("{passage.lost.word.spelling}: {word.spelling}")
+      }
+    }
+  }
+
+  expect missed.join(", ") == ""
+}
+
 test "a mistake in a passage is refused" {
   expect parse("offer: use") fails BadPassage.missing_field("title")
   expect parse("offer: use\ntitle: a\nlead-in: b\nword: xyzzy") fails BadPassage.unknown_word(
