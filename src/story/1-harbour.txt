@@ -13,10 +13,10 @@ clue hollow: It was hollow. Grandad took his rum in it, once.
 clue push: You pushed with it, when the cloth was thick.
 clue hand: You wore it on the end of one finger.
 tie for: sew stitch darn mend embroidery embroider tapestry sampler quilt patch hem seam needle pin
-  bodkin thread cloth fabric push prick protect protection protector guard
+  bodkin thread cotton cloth fabric push prick protect protection protector guard
 tie made of: metal silver steel brass copper pewter gold tin porcelain china leather
 tie found with: finger fingertip fingernail thumb knuckle hand tailor seamstress dressmaker
-  haberdasher
+  haberdasher box
 tie like: cap cup cone glove shield armour helmet
 sequel: Her thimble. It was so big on me that we packed it with sheep's wool off the fence. I darned
   my first sock that winter, and my father wore it to sea and said the lump kept him awake on watch.
@@ -39,9 +39,9 @@ clue predict: It knew about tomorrow before we did.
 clue weather: One of the words on it was Stormy.
 tie for: weather forecast predict warn measure pressure air atmosphere climate storm rain wind gale
   hurricane tornado blizzard breeze thunder lightning shower drizzle snow hail frost fog foggy cloud
-  cloudy sunshine mist misty wet dry
-tie made of: mercury glass wood brass dial needle tube
-tie found with: wall hall meteorologist sailor fisherman ship
+  cloudy sunshine mist misty haze hazy wet dry
+tie made of: mercury glass wood brass dial needle tube cylinder
+tie found with: wall hall door meteorologist sailor fisherman ship boat
 tie like: weatherglass barograph manometer altimeter thermometer hygrometer anemometer weathervane
   vane gauge meter clock banjo
 sequel: The barometer. On the ninth of November he tapped it, and it dropped like a stone, and he
@@ -67,8 +67,8 @@ clue fall: The whole point of it was to come down slowly.
 tie for: fall drop descend jump dive float glide drift fly flight skydiving skydive save rescue
   escape protect protection protector safe gravity land
 tie made of: silk nylon cloth fabric canvas canopy cord rope string harness ripcord
-tie found with: sky air cloud cloudy aeroplane airplane plane aircraft bomber spitfire pilot airman
-  paratrooper soldier army war
+tie found with: sky air atmosphere cloud cloudy aeroplane airplane plane aircraft bomber spitfire
+  pilot airman paratrooper soldier army war
 tie like: balloon umbrella parasol paraglider glider kite sail wing tent dome jellyfish mushroom
   lifejacket sheet
 sequel: Parachute! Pure silk. She walked home past the constable looking eight months gone, and two

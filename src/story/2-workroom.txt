@@ -13,10 +13,10 @@ clue make: A plumber can have one. So can a sorcerer.
 clue learn: You're there to learn the trade, and they're bound to teach you.
 tie for: learn study practise teach train lesson skill trade craft job work career help assist serve
   make
-tie found with: workshop factory school college master mentor boss craftsman tailor plumber sorcerer
-  indenture contract wage teacher tutor
+tie found with: workshop factory school college master mentor boss craftsman tailor dressmaker
+  seamstress plumber sorcerer indenture contract wage teacher tutor
 tie like: trainee intern novice beginner learner student pupil protege disciple cadet recruit
-  understudy assistant helper junior journeyman dogsbody underling
+  understudy assistant helper junior journeyman dogsbody lackey drudge underling
 sequel: His apprentice. He'd never had a girl before. He had come from Vienna in 'thirty-eight with
   his shears and nothing else, and he taught by sighing. I can still tell a quarter-inch sigh from a
   half-inch.
@@ -36,11 +36,11 @@ clue clothing: He was the best dressed fellow in Leeds, and didn't own a stitch.
 clue sewing: You could stick a pin in him and he'd not complain.
 clue show: He was there to be looked at. It's the French-looking word for it that I want.
 clue shop: He stood in the shop window with a price on his cuff.
-tie for: display show wear clothes clothing garment fashion outfit dress suit costume sew
+tie for: display show wear clothes clothing garment fashion outfit dress frock gown suit costume sew
 tie made of: plastic plaster wood wax
 tie found with: shop store window tailor dressmaker seamstress draper
-tie like: dummy model figure form body torso bust statue waxwork effigy doll scarecrow person people
-  man woman
+tie like: dummy model figure form body torso bust statue sculpture waxwork effigy doll scarecrow
+  person people man gentleman woman lady
 sequel: A mannequin. I made my first whole suit on Gerald, at night, out of ends. Mr Adler came down
   one morning and walked round it twice, and I waited for the sigh, and it didn't come. He put it in
   the window for the Coronation.
@@ -63,9 +63,10 @@ clue fold: It's where the cloth turns back on itself. It should roll, never crea
 clue edge: There's a notch in the edge, or else a peak.
 clue chest: It's where you'd wear your poppy.
 tie for: buttonhole badge brooch pin medal poppy carnation corsage flower rose
-tie made of: cloth fabric wool tweed satin silk velvet canvas facing stitch sew seam
+tie made of: cloth fabric wool tweed linen flannel corduroy denim satin silk velvet canvas cotton
+  leather facing stitch thread sew seam
 tie found with: chest breast neck shoulder
-tie part of: coat jacket suit blazer tuxedo overcoat tailcoat raincoat waistcoat
+tie part of: coat jacket suit blazer tuxedo overcoat tailcoat raincoat anorak waistcoat
 tie like: collar revers neckline flap cuff fold crease pleat roll edge
 sequel: His lapel, and I'll tell you who loves him. The day my five years were up he ran his thumb
   under one of mine, and it rolled like a wave. He said, I have nothing further to sigh about, Miss

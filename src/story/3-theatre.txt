@@ -65,7 +65,7 @@ tie for: rhythm beat tempo time speed steady count measure music practise tick c
   melody song
 tie made of: wood clockwork pendulum
 tie found with: piano keyboard pianist musician orchestra
-tie like: clock ticker timer pyramid pulse conductor baton
+tie like: clock ticker timer stopwatch pyramid pulse conductor baton
 sequel: A metronome. Set to seventy-two, with a note: Miss Garside, try it andante. The cheek! So I
   ran him up an overcoat in Crombie wool, and left it on the piano with a note: Mr Clarke, try it
   warm. That was our courtship. It took him three months to mend that piano.

@@ -12,7 +12,7 @@ clue wedding: The minister has a notice up about it, by the gate.
 clue paper: It's only paper. Little bells and horseshoes.
 clue fall: It comes down like snow.
 clue throw: People throw it at you, and you're meant to be pleased.
-tie for: throw toss scatter sprinkle fall celebration colour colourful
+tie for: throw toss scatter sprinkle fall drop celebration colour colourful
 tie made of: paper tissue
 tie found with: wedding marriage marry bride groom bridesmaid church chapel party parade carnival
   ceremony
@@ -37,8 +37,8 @@ clue colour: It had all my odd beads and sequins in the end, every colour.
 clue turn: You turned it, and everything tumbled.
 clue look: You shut one eye, and pointed it at the window.
 clue pattern: It never made the same pattern twice.
-tie for: look see pattern colour colourful symmetry shape reflection illusion light turn twist spin
-  play
+tie for: look see sight eyesight vision pattern colour colourful symmetry shape reflection illusion
+  light turn twist spin play
 tie made of: mirror glass tube cylinder cardboard bead sequin lens prism
 tie found with: eye child
 tie like: toy telescope spyglass viewmaster stereoscope zoetrope mosaic rainbow snowflake

@@ -16,7 +16,7 @@ tie for: bouquet wreath funeral death show
 tie made of: petal bloom blossom bud leaf seed root
 tie found with: garden allotment greenhouse vase florist gardener grave cemetery japan china asia
   autumn november pot
-tie like: flower dahlia aster marigold mop daisy zinnia gerbera
+tie like: flower dahlia aster marigold mop daisy zinnia gerbera mum
 sequel: Chrysanthemum. He came second eleven years running. Then he died, in the October, in a
   deckchair, with his hat on. I cut the best three and carried them to the show myself, and I stood by
   that table like a bayonet. He came second. He'd have laughed till he coughed.
@@ -63,11 +63,11 @@ clue death: It generally changes hands after a funeral.
 clue family: It comes down the family. There's a bit of a weaving shed in the word.
 tie for: keep inherit bequeath give pass remember memory sentiment sentimental nostalgia
 tie found with: ancestor descendant heir grandmother granny grandma grandfather mother mum father
-  dad parent will death funeral attic
+  dad parent child son daughter will death funeral attic
 tie part of: family inheritance legacy bequest estate birthright dowry heritage tradition generation
   history past
-tie like: keepsake memento souvenir relic antique treasure gift jewel jewellery jewelry locket old
-  vintage precious valuable ancient
+tie like: keepsake memento souvenir relic antique treasure gift present jewel jewellery jewelry
+  locket old vintage precious valuable ancient
 sequel: An heirloom. I said, it is not, it's a thimble. I've the sheep's wool ready. I shall shut her
   fist round it and say, that's your living, don't swallow it. And if I've lost the word by Sunday,
   well, you've got it now. You've got all of them. That's why I've been so slow with your hem.
