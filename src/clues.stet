@@ -36,12 +36,14 @@ pub spec fn channel_of(clue: Clue) -> Channel {
 }
 
 // Also rules out the clues that would say the word itself.
-pub spec fn is_true(clue: Clue, word: Word) -> Bool {
+pub spec fn is_true(clue: Clue, lost: LostWord) -> Bool {
+  word = lost.word
   match clue {
-    :recollection(recollection) => word.meaning.has(recollection.sense)
+    :recollection(recollection) =>
+      lost.recollections.has(recollection) and word.meaning.has(recollection.sense)
     :rhythm(rhythm) => rhythm == word.sound.rhythm()
     :echo(echo, other) => word.sound.echoes(other.sound, echo) and other.spelling != word.spelling
-    :wrong_word(other) => other.spelling != word.spelling
+    :wrong_word(other) => other == lost.wrong_word and other.spelling != word.spelling
     :letter_count(count) => count == word.spelling.size
     :first_letters(letters) =>
       word.spelling.starts_with(letters) and letters.size < word.spelling.size
@@ -52,7 +54,7 @@ pub spec fn is_true(clue: Clue, word: Word) -> Bool {
 // sound may share a vowel or an ending, but she doesn't notice.
 pub fn LostWord.stirred_by(self, guess: Word, channel: Channel, known: [Clue]) -> Clue? {
   require guess.spelling != @word.spelling
-  claim if result is some(clue) { is_true(clue, @word) and not known.has(clue) }
+  claim if result is some(clue) { is_true(clue, self) and not known.has(clue) }
   claim if result is some(clue) { comparing.is_warm(self, guess, channel_of(clue)) }
   claim if result is some(clue) { channel_of(clue) == channel }
 
@@ -95,7 +97,7 @@ fn Clue.tells(self, echo: Echo) -> Bool {
 
 // Returns the next clue to come back by itself, when she stops trying.
 pub fn LostWord.surfacing(self, known: [Clue]) -> Clue? {
-  claim if result is some(clue) { is_true(clue, @word) and not known.has(clue) }
+  claim if result is some(clue) { is_true(clue, self) and not known.has(clue) }
   claim if result is none { known.has(:first_letters(@all_but_last_letter())) }
 
   outline: List<Clue> = [:rhythm(@word.sound.rhythm()), :wrong_word(@wrong_word)]

@@ -19,8 +19,8 @@ pub type Search {
   pub readonly distractions: List<Distraction> = [],
   pub readonly subject_changes: Size = 0,
 }
-  claim every clue in @clues { clues.is_true(clue, @lost.word) }
-  claim every clue in @held_back { clues.is_true(clue, @lost.word) }
+  claim every clue in @clues { clues.is_true(clue, @lost) }
+  claim every clue in @held_back { clues.is_true(clue, @lost) }
   claim every clue in @held_back { not @clues.has(clue) }
 
   // Her comparisons, her complaints and the notes name these words, so none may be the lost one.
@@ -86,7 +86,7 @@ pub data Reaction { effect: Effect, comparisons: List<Comparison> }
 // Takes a guess that isn't the word.
 pub fn Search.consider(edit self, guess: Word) -> Reaction {
   require guess.spelling != @lost.word.spelling
-  claim if result.effect is :released(clue) { clues.is_true(clue, @lost.word) }
+  claim if result.effect is :released(clue) { clues.is_true(clue, @lost) }
   claim every comparison in result.comparisons { comparing.is_fair(comparison, @lost) }
   claim if result.effect is :drifted(drift) and drift.lead is some(lead) {
     comparing.is_fair(lead, @lost)
@@ -217,9 +217,7 @@ pub fn Search.stuck_words(self) -> List<Word> {
 // Clears her head, and returns the clues that were held back, or else one that surfaces by itself.
 pub fn Search.change_subject(edit self) -> List<Clue> {
   claim @distractions.is_empty()
-  claim every clue in result {
-    clues.is_true(clue, @lost.word) and not (old @clues).has(clue)
-  }
+  claim every clue in result { clues.is_true(clue, @lost) and not (old @clues).has(clue) }
 
   claim @clues == old @clues + result
   claim not result.is_empty() or @clues.has(:first_letters(@lost.all_but_last_letter()))
