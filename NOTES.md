@@ -3,7 +3,8 @@
 ## Open questions
 - What is "real closeness"? Here it's measured from her hand-written vocabulary, which gives each
   word a pronunciation and a set of senses, and from the particular ties that each passage lists. She
-  never compares a word that isn't in it, since she'd be making the answer up.
+  never compares a word that isn't in it, since she'd be making the answer up. The measure of sound
+  favours rhythm and vowels, so it has OPERA nearer to GONDOLA than GORGONZOLA is.
 - Should a particular tie decide what gets stuck? Here it doesn't. A guess is near enough to stick
   if it shares about half of the word's senses or sound. So FLU can stick in place of CATARACT,
   while EYE, which she ranks nearer, can't.
@@ -11,10 +12,18 @@
   have the same syllables and stress in British and American speech. Other words have their British
   stress, so CAROUSEL rhymes with LAPEL. But her word lists give GLASS, BATH and the like a southern
   long A, so she misses that they'd share a vowel with CATARACT. That makes nothing she says false.
-- Must every guess release a clue or lodge? Here a near one does. A far one stirs up other words.
+- Must every guess release a clue or lodge? Here one that does neither stirs up other words, even if
+  it's warm. About one tied word in seven does that as a first guess: GARDEN, for CHRYSANTHEMUM, gets
+  "nothing's coming". She could say that it's warm, as the notes do.
 - Does "little to choose" disagree with notes that have one guess warm and the other cold? In
   meaning she never says it of such a pair. In sound she can, if they're just either side of the
-  line, since nearness in sound is to stay as it is.
+  line, as ILL and HILL are for THIMBLE, since nearness in sound is to stay as it is. She could call
+  the warm one nearer.
+- Should a bare `help` or `chat` be a guess? Here they're commands. But seeking APPRENTICE she can
+  point out HELP, which then has to be typed as "is it help". And a player who guesses "chat" for
+  VENTRILOQUIST spends a chat.
+- Should a chat skip her wrong word once it's been guessed? Here it doesn't, so the one free chat
+  can bring just "There, that's shifted CYMBAL. Oh! I keep wanting to say CYMBAL."
 
 ## Rules that must always hold
 1. The word I'm looking for doesn't change until I've found it.
@@ -31,10 +40,13 @@
     only of the same broad sort: after a guess, when her mind wanders, and in my notes.
 
 ## Other rules
-- She recognizes the word anywhere in a line, in any case, with an ending, or in a listed
+- She recognizes the word anywhere in a line, in any case, split up, with an ending, or in a listed
   misspelling. She says so if a word that she doesn't know is within one letter in four of it, or
   starts with two thirds of it.
-- Otherwise a line is one guess. "Is it a" and the like are ignored, and several words are refused.
+- Otherwise a line is one guess. "Is it a" and the like are ignored before and after it. Several
+  words are refused, unless they join into one of hers, as "pin cushion" does.
+- A plural, or a word with ED or ING, is taken as the plain word, which is what she repeats and
+  compares. That goes by spelling alone, so "pasted" is PAST. A synonym is a word of its own.
 - A guess releases one clue at most. Repeating one changes nothing, even after a chat.
 - Two words end on the same sound if they agree from the last vowel on, whatever the stress. So
   PALACE and KISS both end like APPRENTICE.
