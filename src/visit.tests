@@ -86,11 +86,15 @@ test "wherever the player leaves, the word that she gives leads back to the same
   }
 }
 
-// Returns her reply to each of the typed words, in a fresh search for `sought`.
-fn replies(sought: Str, typed: Str) -> List<Text> {
+fn seeking(sought: Str) -> Visit {
   position = story.passages.find_where(passage => passage.lost.word.spelling == sought)
     else panic("a word that she loses")
-  var visit = Visit(story.passages, position)
+  Visit(story.passages, position)
+}
+
+// Returns her reply to each of the typed words, in a fresh search for `sought`.
+fn replies(sought: Str, typed: Str) -> List<Text> {
+  var visit = seeking(sought)
   typed.words().map(line => visit.say(line))
 }
 
@@ -160,6 +164,41 @@ test "a word with a particular tie jogs her after one of the same broad sort" {
     .contains("It's where the cloth turns back on itself. It should roll, never crease.")
   expect replies("chandelier", "sofa ceiling")[1]
     .contains("You had to tip your head back to see it.")
+}
+
+const reminder = "[Type a word, or /chat, /notes, /help or /quit.]"
+const instructions = "When she loses a word, type a guess."
+
+test "HELP can be typed back when she points it out" {
+  said = replies("apprentice", "shelf help")
+  expect said[0].contains("HELP is nearer in meaning than SHELF.")
+  expect said[1].contains("I swept, I fetched, I held the other end of things.")
+  expect said[1].ends_with("\"HELP is nearer in meaning than SHELF.\" {reminder}")
+  expect not said[1].contains(instructions)
+}
+
+test "guessing CHAT doesn't spend a chat" {
+  var visit = seeking("ventriloquist")
+  expect visit.say("chat")
+    == "\"That's not a word I keep in stock, love. Try me with a plainer one.\" {reminder}"
+  expect visit.say("hint")
+    == "\"I can't place that one, so I couldn't say if it's near or far.\" {reminder}"
+  expect visit.say("change the subject")
+    == "\"One word at a time, love, or I'll drop the lot.\" {reminder}"
+  expect visit.search == seeking("ventriloquist").search
+  expect visit.say("/notes").contains("with 1 chat to spare")
+}
+
+test "guessing EXIT doesn't end the game" {
+  var visit = seeking("parachute")
+  for line in ["exit", "goodbye"] {
+    expect visit.say(line).ends_with(reminder)
+    expect not visit.is_over()
+  }
+
+  expect visit.say("?").contains(instructions)
+  expect visit.say("quit").ends_with("--after barometer]")
+  expect visit.is_over()
 }
 
 type Move = guess(u16) | near_guess(u8, Channel) | line(Text) | chat | notes | the_word
