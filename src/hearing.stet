@@ -39,6 +39,16 @@ pub fn interpret(line: Str, target: Word) -> Heard {
   claim (result is :the_word) == names(line, target)
   claim if result is :guess(guess) { guess.spelling != target.spelling }
 
+  // A command is its own name after a slash. Without one, there's only "?" and "quit".
+  claim if result is :command(command) {
+    if line.trim().starts_with("/") {
+      words_in(line).join(" ") == command.name
+    } else {
+      (command == :help and line.trim() == "?")
+        or (command == :quit and words_in(line).join(" ") == "quit")
+    }
+  }
+
   if names(line, target) { return :the_word }
 
   typed = words_in(line)

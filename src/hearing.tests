@@ -1,5 +1,6 @@
 import ./samples { word }
 import ./story
+import ./voice
 
 fn heard(line: Str) -> Heard { interpret(line, word("thimble")) }
 
@@ -126,10 +127,17 @@ test "commands" {
   expect heard(each("/", "/needle")) == :unknown_command
 }
 
-test "every other word of hers can be guessed, apart from a bare help" {
+test "every other word of hers can be guessed" {
   for other in vocabulary.words {
     if other.spelling == "thimble" { continue }
     expect heard("a {other.spelling}") == :guess(other)
-    if other.spelling != "help" { expect heard(other.spelling) == :guess(other) }
+    expect heard(other.spelling) == :guess(other)
+  }
+}
+
+test "in any search, a word that she names can be typed back as she wrote it" {
+  lost = story.passages[each(0..story.passages.size)].lost.word
+  for other in vocabulary.words {
+    if other != lost { expect interpret(voice.quoted(other), lost) == :guess(other) }
   }
 }

@@ -148,6 +148,11 @@ pub fn Visit.hear(edit self, line: Str) -> List<Line> {
 
   claim @has_left == (heard is :command(:quit))
 
+  // No guess can cost a chat.
+  claim if not line.trim().starts_with("/") {
+    @search.subject_changes <= old @search.subject_changes
+  }
+
   match hearing.interpret(line, @search.lost.word) {
     :the_word => @recover_word()
     :guess(guess) => {
