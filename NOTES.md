@@ -19,9 +19,6 @@
   meaning she never says it of such a pair. In sound she can, if they're just either side of the
   line, as ILL and HILL are for THIMBLE, since nearness in sound is to stay as it is. She could call
   the warm one nearer.
-- Should a bare `help` or `chat` be a guess? Here they're commands. But seeking APPRENTICE she can
-  point out HELP, which then has to be typed as "is it help". And a player who guesses "chat" for
-  VENTRILOQUIST spends a chat.
 - Should a chat skip her wrong word once it's been guessed? Here it doesn't, so the one free chat
   can bring just "There, that's shifted CYMBAL. Oh! I keep wanting to say CYMBAL."
 
@@ -38,6 +35,8 @@
 9. A cold guess only sets her mind wandering, and is never nearer than one that's warm in that way.
 10. A word with a particular tie to the lost thing is warm in meaning, and nearer than one that's
     only of the same broad sort: after a guess, when her mind wanders, and in my notes.
+11. Any word that she names can be typed back as it is, and is taken as a guess.
+12. Only /chat spends a chat.
 
 ## Other rules
 - She recognizes the word anywhere in a line, in any case, split up, with an ending, or in a listed
@@ -57,6 +56,7 @@
   are within 5 points in 100 count as level, unless a tie or warmth in meaning sets them apart.
 - When her mind wanders, only a close sound-alike can draw her past a word with a particular tie.
   She points out a tied word if it's nearer than the guess.
-- Without a slash, `chat`, `hint`, `change the subject`, `help`, `?`, `quit`, `exit` and `goodbye`
-  are still commands.
+- Without a slash, only `quit` and `?` are commands. `help`, `chat`, `hint`, `change the subject`,
+  `change subject`, `exit` and `goodbye` are heard like any other line, and the one-line reminder of
+  the commands follows her reply. Case and punctuation don't matter, but "is it help" gets none.
 - Nothing is saved, and nothing is random. The count of secrets is for this visit alone.

@@ -72,12 +72,14 @@ pub fn interpret(line: Str, target: Word) -> Heard {
 fn command_in(line: Str, words: Str) -> Command? {
   if line.starts_with("/") { return Command.from_name(words) }
   if line == "?" { return :help }
-  match words {
-    "chat" | "hint" | "change the subject" | "change subject" => :chat
-    "help" => :help
-    "quit" | "exit" | "goodbye" => :quit
-    else => none
-  }
+  if words == "quit" { :quit } else { none }
+}
+
+// Whether the player may have meant a command by a line that she hears like any other.
+pub fn resembles_a_command(line: Str) -> Bool {
+  if line.trim().starts_with("/") { return false }
+  words_in(line).join(" ") is "help" | "chat" | "hint" | "change the subject" | "change subject"
+    | "exit" | "goodbye"
 }
 
 // Returns the runs of letters, in lower case and without their accents.

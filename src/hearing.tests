@@ -120,11 +120,17 @@ test "no word of hers is a misspelling of a lost one, alone or after another wor
 }
 
 test "commands" {
-  expect heard(each("/chat", " /CHAT ", "Change the subject.", "hint")) == :command(:chat)
+  expect heard(each("/chat", " /CHAT ")) == :command(:chat)
   expect heard("/notes") == :command(:notes)
-  expect heard(each("/help", "help", "?")) == :command(:help)
-  expect heard(each("/quit", "quit", "exit")) == :command(:quit)
-  expect heard(each("/", "/needle")) == :unknown_command
+  expect heard(each("/help", "?")) == :command(:help)
+  expect heard(each("/quit", "quit", "Quit.")) == :command(:quit)
+  expect heard(each("/", "/needle", "/hint", "/exit")) == :unknown_command
+}
+
+test "what only resembles a command is heard like any other line" {
+  expect heard(each("help", "Help!")) == :guess(word("help"))
+  expect heard(each("chat", "hint", "exit", "goodbye")) == :unknown_word
+  expect heard(each("Change the subject.", "change subject")) == :several_words
 }
 
 test "every other word of hers can be guessed" {

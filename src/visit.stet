@@ -153,7 +153,7 @@ pub fn Visit.hear(edit self, line: Str) -> List<Line> {
     @search.subject_changes <= old @search.subject_changes
   }
 
-  match hearing.interpret(line, @search.lost.word) {
+  reply: List<Line> = match hearing.interpret(line, @search.lost.word) {
     :the_word => @recover_word()
     :guess(guess) => {
       reaction = @search.consider(guess)
@@ -165,6 +165,8 @@ pub fn Visit.hear(edit self, line: Str) -> List<Line> {
     :several_words => [:speech("One word at a time, love, or I'll drop the lot.")]
     :unknown_command | :nothing => [shop.reminder()]
   }
+
+  if hearing.resembles_a_command(line) { reply + [shop.reminder()] } else { reply }
 }
 
 fn Visit.recover_word(edit self) -> List<Line> {

@@ -201,6 +201,34 @@ test "guessing EXIT doesn't end the game" {
   expect visit.is_over()
 }
 
+test "the reminder follows her reply to a line that may have been meant as a command" {
+  var visit = Visit(story.passages, each(0..story.passages.size))
+  line = each(
+    "help",
+    " HELP? ",
+    "chat",
+    "hint",
+    "Change the subject.",
+    "change subject",
+    "exit",
+    "Goodbye!",
+  )
+  for _ in 0..2 {
+    reply = visit.say(line)
+    expect reply.starts_with("\"") and reply.ends_with(reminder) and reply.count(reminder) == 1
+  }
+
+  expect visit.search.subject_changes == 0 and not visit.is_over()
+}
+
+test "the reminder isn't added to any other reply" {
+  var visit = seeking("thimble")
+  expect visit.say(each("/hint", "/exit", " /change the subject", "")) == reminder
+  for line in ["is it help", "helps", "a chat", "help me", "xyzzy", "/help", "/chat", "?", "quit"] {
+    expect not visit.say(line).contains(reminder)
+  }
+}
+
 type Move = guess(u16) | near_guess(u8, Channel) | line(Text) | chat | notes | the_word
 
 fn Visit.line_for(self, move: Move) -> Text {
