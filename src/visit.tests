@@ -229,6 +229,19 @@ test "the reminder isn't added to any other reply" {
   }
 }
 
+test "a chat passes over PERIMETER once it's been guessed" {
+  said = replies("barometer", "perimeters" + " /chat".repeat(25))
+  expect said[1].ends_with("Oh! It had a mahogany case, shaped like a banjo.\"")
+  expect not said.any(reply => reply.contains("I keep wanting to say PERIMETER"))
+  expect said.any(reply => reply.contains("It begins B-A-R-O-M-E-T-E,"))
+}
+
+test "a chat brings CYMBAL in its turn if it hasn't been guessed" {
+  said = replies("thimble", "nimble /chat /chat")
+  expect said[1].contains("It's 2 syllables")
+  expect said[2].contains("I keep wanting to say CYMBAL.")
+}
+
 type Move = guess(u16) | near_guess(u8, Channel) | line(Text) | chat | notes | the_word
 
 fn Visit.line_for(self, move: Move) -> Text {
