@@ -22,6 +22,7 @@ pub type Search {
   claim every clue in @clues { clues.is_true(clue, @lost) }
   claim every clue in @held_back { clues.is_true(clue, @lost) }
   claim every clue in @held_back { not @clues.has(clue) }
+  claim every clue in @held_back { clue is not :wrong_word(_) }
 
   // Her comparisons, her complaints and the notes name these words, so none may be the lost one.
   claim every guess in @guesses { guess.spelling != @lost.word.spelling }
@@ -37,6 +38,13 @@ pub type Search {
   // A clue only stops being held back by being told.
   claim every method {
     every clue in old @held_back { @held_back.has(clue) or @clues.has(clue) }
+  }
+
+  // A guess is never forgotten, and never comes back as her wrong word.
+  claim every method {
+    every guess in old @guesses {
+      @guesses.has(guess) and @clues.has(:wrong_word(guess)) == (old @clues).has(:wrong_word(guess))
+    }
   }
 
 // Only claims can ask for these, so the notes can't let one slip.
@@ -225,6 +233,14 @@ pub fn Search.change_subject(edit self) -> List<Clue> {
   // All that was held back comes back, in order, and in place of a clue that would have surfaced.
   claim @held_back.is_empty()
   claim if (old @held_back).is_empty() { result.size <= 1 } else { result == old @held_back }
+
+  // Her wrong word comes straight after the rhythm, unless it's been told or guessed.
+  spec wrong_word = Clue.wrong_word(old @lost.wrong_word)
+  claim result.has(wrong_word)
+    == ((old @held_back).is_empty()
+      and (old @clues).has(:rhythm(@lost.word.sound.rhythm()))
+      and not (old @clues).has(wrong_word)
+      and not @guesses.has(@lost.wrong_word))
 
   var returned = @held_back.filter(clue => not @clues.has(clue))
   if returned.is_empty() and @lost.surfacing(@clues) is some(clue) { returned.push(clue) }

@@ -1,3 +1,4 @@
+import ./clues { Clue }
 import ./comparing
 import ./vocabulary { Channel }
 
@@ -240,6 +241,29 @@ test "a chat brings CYMBAL in its turn if it hasn't been guessed" {
   said = replies("thimble", "nimble /chat /chat")
   expect said[1].contains("It's 2 syllables")
   expect said[2].contains("I keep wanting to say CYMBAL.")
+}
+
+// Chats until she has nothing more to tell, and returns the clues that came.
+fn Visit.chat_to_the_end(edit self) -> List<Clue> {
+  already_told = @search.clues.size
+  for _ in 0..25 { _ = @hear("/chat") }
+  copy @search.clues[already_told..]
+}
+
+test "once her wrong word is guessed, in any form, chats bring every other clue in the usual order" {
+  start = each(0..story.passages.size)
+  wrong_word = story.passages[start].lost.wrong_word
+  var before = Visit(story.passages, start)
+  for _ in 0..each(0..3) { _ = before.hear("/chat") }
+  var unguessed = copy before
+  usual = unguessed.chat_to_the_end()
+
+  for form in wrong_word.forms() {
+    var visit = copy before
+    _ = visit.hear(form)
+    untold = usual.filter(clue => clue is not :wrong_word(_) and not visit.search.clues.has(clue))
+    expect visit.chat_to_the_end() == untold
+  }
 }
 
 type Move = guess(u16) | near_guess(u8, Channel) | line(Text) | chat | notes | the_word
