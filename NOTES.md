@@ -19,8 +19,6 @@
   meaning she never says it of such a pair. In sound she can, if they're just either side of the
   line, as ILL and HILL are for THIMBLE, since nearness in sound is to stay as it is. She could call
   the warm one nearer.
-- Should a chat skip her wrong word once it's been guessed? Here it doesn't, so the one free chat
-  can bring just "There, that's shifted CYMBAL. Oh! I keep wanting to say CYMBAL."
 
 ## Rules that must always hold
 1. The word I'm looking for doesn't change until I've found it.
@@ -36,7 +34,7 @@
 10. A word with a particular tie to the lost thing is warm in meaning, and nearer than one that's
     only of the same broad sort: after a guess, when her mind wanders, and in my notes.
 11. Any word that she names can be typed back as it is, and is taken as a guess.
-12. Only /chat spends a chat.
+12. Only /chat spends a chat, and it never brings back a wrong word that I've already guessed.
 
 ## Other rules
 - She recognizes the word anywhere in a line, in any case, split up, with an ending, or in a listed
@@ -52,6 +50,9 @@
 - One word can be stuck in meaning, and one in sound. Her own wrong word sticks if it's said back.
 - A chat brings back every clue that was held back. If there are none, it brings the next of: the
   rhythm, a wrong word, each recollection, the number of letters, and then the letters one by one.
+- Chats pass over her wrong word once it's been guessed in this search, with or without an ending.
+  A clue that the guess earned, such as "It rhymes with CYMBAL", still comes back if it was held
+  back. A passage that opens with her wrong word always does.
 - She compares a guess with the best earlier one, in each way in which it's at least warm. Two that
   are within 5 points in 100 count as level, unless a tie or warmth in meaning sets them apart.
 - When her mind wanders, only a close sound-alike can draw her past a word with a particular tie.

@@ -56,7 +56,7 @@ pub fn LostWord.stirred_by(self, guess: Word, channel: Channel, known: [Clue]) -
   require guess.spelling != @word.spelling
   claim if result is some(clue) { is_true(clue, self) and not known.has(clue) }
   claim if result is some(clue) { comparing.is_warm(self, guess, channel_of(clue)) }
-  claim if result is some(clue) { channel_of(clue) == channel }
+  claim if result is some(clue) { channel_of(clue) == channel and clue is not :wrong_word(_) }
 
   // However little else it shares, a guess with a recollection's sense always jogs her.
   claim if channel == :meaning and result is none {
@@ -95,15 +95,16 @@ fn Clue.tells(self, echo: Echo) -> Bool {
   }
 }
 
-// Returns the next clue to come back by itself, when she stops trying.
-pub fn LostWord.surfacing(self, known: [Clue]) -> Clue? {
+// Returns the next clue to come back by itself, when she stops trying. Her wrong word would be no
+// news to someone who has guessed it.
+pub fn LostWord.surfacing(self, known: [Clue], guesses: [Word]) -> Clue? {
   claim if result is some(clue) { is_true(clue, self) and not known.has(clue) }
   claim if result is none { known.has(:first_letters(@all_but_last_letter())) }
 
-  outline: List<Clue> = [:rhythm(@word.sound.rhythm()), :wrong_word(@wrong_word)]
-  for clue in outline {
-    if not known.has(clue) { return clue }
-  }
+  rhythm = Clue.rhythm(@word.sound.rhythm())
+  if not known.has(rhythm) { return rhythm }
+  wrong_word = Clue.wrong_word(@wrong_word)
+  if not known.has(wrong_word) and not guesses.has(@wrong_word) { return wrong_word }
 
   for recollection in @recollections {
     if not known.has(:recollection(recollection)) { return :recollection(recollection) }

@@ -29,7 +29,7 @@ test "a word that's far off in sound brings back nothing, even with the same fir
 
 test "left alone, she gets back everything but the last letter" {
   var known = List<Clue>()
-  while thimble().surfacing(known) is some(clue) { known.push(clue) }
+  while thimble().surfacing(known, []) is some(clue) { known.push(clue) }
   outline: List<Clue> = [
     two_beats,
     :wrong_word(word("cymbal")),

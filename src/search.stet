@@ -243,7 +243,7 @@ pub fn Search.change_subject(edit self) -> List<Clue> {
       and not @guesses.has(@lost.wrong_word))
 
   var returned = @held_back.filter(clue => not @clues.has(clue))
-  if returned.is_empty() and @lost.surfacing(@clues) is some(clue) { returned.push(clue) }
+  if returned.is_empty() and @lost.surfacing(@clues, @guesses) is some(clue) { returned.push(clue) }
   @clues.extend(returned)
   @held_back.clear()
   @distractions.clear()

@@ -58,6 +58,15 @@ test "her own wrong word sticks if it's said back to her" {
   expect unwarned.try_word("cymbal") == :released(:echo(:rhyme, word("cymbal")))
 }
 
+test "a clue that her wrong word earned still comes back, though the word itself doesn't" {
+  var search = Search(thimble(), :rhythm)
+  for guess in ["tumble", "humble", "mumble"] { _ = search.try_word(guess) }
+  rhyme = Clue.echo(:rhyme, word("cymbal"))
+  expect search.try_word("cymbal") is :held_back(clue, _) and clue == rhyme
+  expect search.change_subject() == [rhyme]
+  expect search.change_subject() == [:recollection(sewing)]
+}
+
 test "a far guess only drifts, and a repeated one changes nothing" {
   var search = Search(thimble(), :rhythm)
   expect search.try_word("cow") is :drifted(_)
