@@ -266,6 +266,28 @@ test "once her wrong word is guessed, in any form, chats bring every other clue 
   }
 }
 
+test "she says that GARDEN is warm, though it only sets her wandering" {
+  expect replies("chrysanthemum", "garden garden") == [
+    "\"GARDEN... ALLOTMENT... GARDENER... You're warm with GARDEN, I'm sure of that.\"",
+    "\"We've had GARDEN, love.\"",
+  ]
+}
+
+test "she says that BALLOON is warm, as well as pointing out KITE and comparing it" {
+  said = replies("parachute", "parakeet balloon")
+  expect said[0].contains("PARAKEET is stuck.")
+  expect said[1].contains("KITE is nearer in meaning than BALLOON.")
+  expect said[1].contains("BALLOON is nearer in meaning than PARAKEET.")
+  expect said[1].contains("You're warm with BALLOON, I'm sure of that.")
+}
+
+test "she doesn't say that a guess with no tie is warm, even if the notes do" {
+  said = replies("thimble", "guitar cow /notes")
+  expect not said.any(reply => reply.contains("You're warm"))
+  expect said[2].contains("Warm in meaning, nearest first: GUITAR.")
+  expect said[2].contains("Cold: COW.")
+}
+
 type Move = guess(u16) | near_guess(u8, Channel) | line(Text) | chat | notes | the_word
 
 fn Visit.line_for(self, move: Move) -> Text {
