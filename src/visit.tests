@@ -288,7 +288,14 @@ test "she doesn't say that a guess with no tie is warm, even if the notes do" {
   expect said[2].contains("Cold: COW.")
 }
 
-type Move = guess(u16) | near_guess(u8, Channel) | line(Text) | chat | notes | the_word
+type Move =
+  | guess(u16)
+  | near_guess(u8, Channel)
+  | tied_guess(u8)
+  | line(Text)
+  | chat
+  | notes
+  | the_word
 
 fn Visit.line_for(self, move: Move) -> Text {
   lost = @search.lost
@@ -298,6 +305,7 @@ fn Visit.line_for(self, move: Move) -> Text {
       near = vocabulary.words.filter(word => comparing.is_confusable(lost, word, channel))
       near[Int(pick) % near.size].spelling
     }
+    :tied_guess(pick) => lost.ties[Int(pick) % lost.ties.size]
     :line(text) => text
     :chat => "/chat"
     :notes => "/notes"
@@ -344,5 +352,52 @@ test "she says each clue as it comes, and the notes keep it" (start: Position, m
       if is_news { expect reply.contains(voice.clue(clue)) }
       expect notes.contains(voice.clue(clue))
     }
+  }
+}
+
+const brush_offs: List<Text> = [
+  "nothing's coming",
+  "just wandering now",
+  "that drawer's empty",
+  "come away in my hand",
+]
+
+// She says it just when a guess with a particular tie only sets her wandering, and the notes agree.
+fn Visit.expect_warmth_if_due(edit self, line: Str) {
+  var before = copy @search
+  heard = hearing.interpret(line, before.lost.word)
+  reply = @say(line)
+  if heard is :guess(guess)
+      and before.lost.ties.has(guess.spelling)
+      and before.consider(guess).effect is :drifted(_) {
+    expect reply.contains("You're warm with {voice.quoted(guess)}, I'm sure of that.")
+    expect reply.count("You're warm") == 1
+    expect not brush_offs.any(phrase => reply.contains(phrase))
+
+    (_, some(warm)) =
+      @say("/notes").cut_text("Warm in meaning, nearest first: ") else panic("a warm guess")
+    expect warm.cut('.').0.split_text(", ").has(voice.quoted(guess))
+  } else {
+    expect not reply.contains("You're warm")
+  }
+}
+
+test "as a first guess, no word with a particular tie is brushed off" {
+  start = each(0..story.passages.size)
+  fresh = Visit(story.passages, start)
+  for tie in story.passages[start].lost.ties {
+    var visit = copy fresh
+    visit.expect_warmth_if_due(tie)
+  }
+}
+
+test "whatever came before, she says that I'm warm just when it's due" (
+  start: Position,
+  moves: List<Move>,
+) {
+  var visit = Visit(story.passages, start)
+  for move in moves.first_items(12) {
+    if visit.is_over() { return }
+    visit.expect_warmth_if_due(visit.line_for(move))
   }
 }
