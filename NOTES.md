@@ -12,9 +12,6 @@
   have the same syllables and stress in British and American speech. Other words have their British
   stress, so CAROUSEL rhymes with LAPEL. But her word lists give GLASS, BATH and the like a southern
   long A, so she misses that they'd share a vowel with CATARACT. That makes nothing she says false.
-- Must every guess release a clue or lodge? Here one that does neither stirs up other words, even if
-  it's warm. About one tied word in seven does that as a first guess: GARDEN, for CHRYSANTHEMUM, gets
-  "nothing's coming". She could say that it's warm, as the notes do.
 - Does "little to choose" disagree with notes that have one guess warm and the other cold? In
   meaning she never says it of such a pair. In sound she can, if they're just either side of the
   line, as ILL and HILL are for THIMBLE, since nearness in sound is to stay as it is. She could call
@@ -35,6 +32,7 @@
     only of the same broad sort: after a guess, when her mind wanders, and in my notes.
 11. Any word that she names can be typed back as it is, and is taken as a guess.
 12. Only /chat spends a chat, and it never brings back a wrong word that I've already guessed.
+13. She says that I'm warm only of a word that my notes list as warm in meaning.
 
 ## Other rules
 - She recognizes the word anywhere in a line, in any case, split up, with an ending, or in a listed
@@ -57,6 +55,10 @@
   are within 5 points in 100 count as level, unless a tie or warmth in meaning sets them apart.
 - When her mind wanders, only a close sound-alike can draw her past a word with a particular tie.
   She points out a tied word if it's nearer than the guess.
+- If a new guess has a particular tie and only sets her wandering, she adds "You're warm with GARDEN,
+  I'm sure of that." That replaces "nothing's coming" and the like, and follows a word that she points
+  out or a stuck one that she comes round to. She never says it of a guess with no tie. It isn't a
+  clue: it costs nothing, no stuck word holds it back, and the notes don't repeat it.
 - Without a slash, only `quit` and `?` are commands. `help`, `chat`, `hint`, `change the subject`,
   `change subject`, `exit` and `goodbye` are heard like any other line, and the one-line reminder of
   the commands follows her reply. Case and punctuation don't matter, but "is it help" gets none.

@@ -7,13 +7,15 @@ import ./vocabulary { Channel, Word }
 const reach = 6
 
 // A lead says that one of the stirred words is near the lost one, and nearer than the guess.
-pub data Drift { stirred: List<Word>, lead: Comparison? }
+// `is_from_a_tie` says that the guess itself has a particular tie to the lost thing.
+pub data Drift { stirred: List<Word>, lead: Comparison?, is_from_a_tie: Bool }
 
 // She names one neighbour in each open channel: the one that pulls hardest toward the lost word.
 pub fn from(guess: Word, lost: LostWord, tried: [Word], open_channels: [Channel]) -> Drift {
   claim every word in result.stirred { word.spelling != lost.word.spelling }
   claim if result.lead is some(lead) { comparing.is_fair(lead, lost) }
   claim if result.lead is some(lead) { result.stirred.has(lead.guess) and lead.rival == guess }
+  claim result.is_from_a_tie == lost.ties.has(guess.spelling)
 
   // If a word with a particular tie is within reach, she names one, or else a close sound-alike.
   claim every channel in open_channels {
@@ -33,7 +35,7 @@ pub fn from(guess: Word, lost: LostWord, tried: [Word], open_channels: [Channel]
     if next_word(guess, channel, lost, tried) is some(word) { stirred.push_unique(word) }
   }
 
-  Drift { lead: find_lead(guess, lost, stirred), stirred }
+  Drift { lead: find_lead(guess, lost, stirred), stirred, is_from_a_tie: lost.is_tied_to(guess) }
 }
 
 spec fn reaches_a_tie(guess: Word, channel: Channel, lost: LostWord, tried: [Word]) -> Bool {

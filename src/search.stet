@@ -109,6 +109,15 @@ pub fn Search.consider(edit self, guess: Word) -> Reaction {
     drift.stirred.has(lead.guess) and lead.rival == guess
   }
 
+  // She says that a guess is warm as she wanders only if it's tied, and then the notes list it so.
+  claim if result.effect is :drifted(drift) {
+    drift.is_from_a_tie == @lost.ties.has(guess.spelling)
+  }
+
+  claim if result.effect is :drifted(drift) and drift.is_from_a_tie {
+    comparing.is_warm(@lost, guess, :meaning)
+  }
+
   // A guess that stirs a clue is warm in that clue's way, and a cold one only sets her wandering.
   claim match result.effect {
     :released(clue) | :held_back(clue, _) => comparing.is_warm(@lost, guess, clues.channel_of(clue))

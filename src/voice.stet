@@ -99,12 +99,19 @@ pub fn stuck_note(distraction: Distraction) -> Text {
 
 fn drifted(guess: Word, drift: Drift, stuck: [Distraction], edit phrasing: Phrasing) -> Text {
   trail = ([guess] + drift.stirred).map(word => quoted(word)).join("... ")
+  var remarks = List<Text>()
   if drift.lead is some(lead) {
-    return "{trail}... now, there's a thought. {comparison(lead)}"
+    remarks.push("now, there's a thought. {comparison(lead)}")
+  } else if not stuck.is_empty() {
+    remarks.push("and round we come to {stuck.map(each => quoted(each.word)).join(" and ")} again.")
   }
 
-  if stuck.is_empty() { return "{trail}... {phrasing.next(fruitless)}" }
-  "{trail}... and round we come to {stuck.map(each => quoted(each.word)).join(" and ")} again."
+  if drift.is_from_a_tie {
+    remarks.push("You're warm with {quoted(guess)}, I'm sure of that.")
+  }
+
+  if remarks.is_empty() { remarks.push(phrasing.next(fruitless)) }
+  "{trail}... {remarks.join(" ")}"
 }
 
 const fruitless: List<Text> = [

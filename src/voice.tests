@@ -37,10 +37,18 @@ test "a clue that's held back isn't told" {
 }
 
 test "she drifts back to whatever is stuck" {
-  drift = Effect.drifted(Drift { stirred: [word("dove")], lead: none })
+  drift = Effect.drifted(Drift { stirred: [word("dove")], lead: none, is_from_a_tie: false })
   expect said(drift) == [:speech("GLOVE... DOVE... no, nothing's coming.")]
   expect said(drift, [Distraction { word: word("awl"), channel: :meaning }])
     == [:speech("GLOVE... DOVE... and round we come to AWL again.")]
+}
+
+test "she says that a tied guess is warm, whatever is stuck" {
+  drift = Effect.drifted(Drift { stirred: [word("dove")], lead: none, is_from_a_tie: true })
+  warm = "You're warm with GLOVE, I'm sure of that."
+  expect said(drift) == [:speech("GLOVE... DOVE... {warm}")]
+  expect said(drift, [Distraction { word: word("awl"), channel: :meaning }])
+    == [:speech("GLOVE... DOVE... and round we come to AWL again. {warm}")]
 }
 
 test "she says a lead, and each comparison, the right way round" {
@@ -51,7 +59,7 @@ test "she says a lead, and each comparison, the right way round" {
     rival: word("glove"),
   }
 
-  expect said(:drifted(Drift { stirred: [word("hand")], lead }))
+  expect said(:drifted(Drift { stirred: [word("hand")], lead, is_from_a_tie: false }))
     == [:speech("GLOVE... HAND... now, there's a thought. HAND is nearer in meaning than GLOVE.")]
 
   var phrasing = Phrasing()
