@@ -1,21 +1,7 @@
 # Notes
 
 ## Open questions
-- What is "real closeness"? Here it's measured from her hand-written vocabulary, which gives each
-  word a pronunciation and a set of senses, and from the particular ties that each passage lists. She
-  never compares a word that isn't in it, since she'd be making the answer up. The measure of sound
-  favours rhythm and vowels, so it has OPERA nearer to GONDOLA than GORGONZOLA is.
-- Should a particular tie decide what gets stuck? Here it doesn't. A guess is near enough to stick
-  if it shares about half of the word's senses or sound. So FLU can stick in place of CATARACT,
-  while EYE, which she ranks nearer, can't.
-- Whose accent? Hers, which is northern English with every written R sounded. The missing words
-  have the same syllables and stress in British and American speech. Other words have their British
-  stress, so CAROUSEL rhymes with LAPEL. But her word lists give GLASS, BATH and the like a southern
-  long A, so she misses that they'd share a vowel with CATARACT. That makes nothing she says false.
-- Does "little to choose" disagree with notes that have one guess warm and the other cold? In
-  meaning she never says it of such a pair. In sound she can, if they're just either side of the
-  line, as ILL and HILL are for THIMBLE, since nearness in sound is to stay as it is. She could call
-  the warm one nearer.
+None.
 
 ## Rules that must always hold
 1. The word I'm looking for doesn't change until I've found it.
@@ -46,13 +32,21 @@
 - Two words end on the same sound if they agree from the last vowel on, whatever the stress. So
   PALACE and KISS both end like APPRENTICE.
 - One word can be stuck in meaning, and one in sound. Her own wrong word sticks if it's said back.
+- A word sticks because it could be mistaken for the lost one: it shares about half of its senses or
+  sound. Ties don't come into it, so FLU can stick for CATARACT, and EYE, which is nearer, can't.
 - A chat brings back every clue that was held back. If there are none, it brings the next of: the
   rhythm, a wrong word, each recollection, the number of letters, and then the letters one by one.
 - Chats pass over her wrong word once it's been guessed in this search, with or without an ending.
   A clue that the guess earned, such as "It rhymes with CYMBAL", still comes back if it was held
   back. A passage that opens with her wrong word always does.
 - She compares a guess with the best earlier one, in each way in which it's at least warm. Two that
-  are within 5 points in 100 count as level, unless a tie or warmth in meaning sets them apart.
+  are within 5 points in 100 count as level, unless a tie or warmth in meaning sets them apart. So
+  in sound, two that are just either side of the warm line can be level, as HILL and ILL are for
+  THIMBLE.
+- She never compares a word that she doesn't know, since she'd be making the answer up.
+- Her accent is northern English with every written R sounded, but with a long A in GLASS and BATH.
+  Words have their British stress, so CAROUSEL rhymes with LAPEL. The lost words have the same
+  syllables and stress in British and American speech.
 - When her mind wanders, only a close sound-alike can draw her past a word with a particular tie.
   She points out a tied word if it's nearer than the guess.
 - If a new guess has a particular tie and only sets her wandering, she adds "You're warm with GARDEN,

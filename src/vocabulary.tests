@@ -165,6 +165,10 @@ test "closeness across the whole vocabulary agrees with common sense" {
   expect is_nearer(:sound, "heirloom", "airline", "helmet")
 }
 
+test "sound favours rhythm and vowels" {
+  expect is_nearer(:sound, "gondola", "opera", "gorgonzola")
+}
+
 test "sound goes by the ear and not by the spelling" {
   expect is_nearer(:sound, "chandelier", "cavalier", "chapel")
   expect is_nearer(:sound, "heir", "air", "hear")
