@@ -49,10 +49,10 @@ None.
   syllables and stress in British and American speech.
 - When her mind wanders, only a close sound-alike can draw her past a word with a particular tie.
   She points out a tied word if it's nearer than the guess.
-- If a new guess has a particular tie and only sets her wandering, she adds "You're warm with GARDEN,
-  I'm sure of that." That replaces "nothing's coming" and the like, and follows a word that she points
-  out or a stuck one that she comes round to. She never says it of a guess with no tie. It isn't a
-  clue: it costs nothing, no stuck word holds it back, and the notes don't repeat it.
+- If a new guess has a particular tie and only sets her wandering, she adds "You're warm with
+  GARDEN, I'm sure of that." That replaces "nothing's coming" and the like, and follows a word that
+  she points out or a stuck one that she comes round to. She never says it of a guess with no tie.
+  It isn't a clue: it costs nothing, no stuck word holds it back, and the notes don't repeat it.
 - Without a slash, only `quit` and `?` are commands. `help`, `chat`, `hint`, `change the subject`,
   `change subject`, `exit` and `goodbye` are heard like any other line, and the one-line reminder of
   the commands follows her reply. Case and punctuation don't matter, but "is it help" gets none.
