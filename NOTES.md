@@ -19,6 +19,15 @@ None.
 11. Any word that she names can be typed back as it is, and is taken as a guess.
 12. Only /chat spends a chat, and it never brings back a wrong word that I've already guessed.
 13. She says that I'm warm only of a word that my notes list as warm in meaning.
+14. With `--save`, leaving and coming back changes nothing: each later reply is, word for word, what
+    it would have been had I stayed.
+15. /story never tells me a passage that I haven't reached, a secret that I haven't earned, or the
+    word that I'm seeking. It isn't a chat, and changes nothing.
+16. Whatever is refused or goes wrong, the save file is left as it was, or holds a whole game with
+    all that I've seen. Only one running game uses it at a time.
+17. Looking inside the save file doesn't show me the word that I'm seeking, or a clue or secret that
+    I haven't been told.
+18. A saved game still opens after words are added to her vocabulary.
 
 ## Other rules
 - She recognizes the word anywhere in a line, in any case, split up, with an ending, or in a listed
@@ -56,4 +65,14 @@ None.
 - Without a slash, only `quit` and `?` are commands. `help`, `chat`, `hint`, `change the subject`,
   `change subject`, `exit` and `goodbye` are heard like any other line, and the one-line reminder of
   the commands follows her reply. Case and punctuation don't matter, but "is it help" gets none.
-- Nothing is saved, and nothing is random. The count of secrets is for this visit alone.
+- /story can be in any case, and needs no space before its number, which is plain digits. Anything
+  else after it, even a full stop, gets the note on how to use it. A longer word, such as
+  /storybook, is an unknown command.
+- Nothing is random. Without `--save` nothing is written, and the count of secrets is for this visit
+  alone. With it, the count is for every evening, out of all 15, even if `--after` skipped some.
+- A saved game that began with `--after` recaps the last passage that was skipped, until a word is
+  found. Coming back to a game doesn't write to its file until the first reply.
+- A file that's refused, or a save that fails, ends the game with status 1. Only a plain file, or a
+  link to one, can hold a game.
+- The game's own file is an empty FILE.lock, which stays there afterward. If FILE is a link, it's
+  beside the file that the link leads to.
