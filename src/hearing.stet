@@ -1,6 +1,7 @@
 // Makes sense of a line that the player typed.
 import unicode
 import ./edits
+import ./storybook { Request }
 import ./vocabulary { Word }
 
 pub type Command = chat | notes | help | quit
@@ -12,6 +13,7 @@ pub type Heard =
   | unknown_word
   | several_words
   | command(Command)
+  | story(Request)
   | unknown_command
   | nothing
 
@@ -49,11 +51,15 @@ pub fn interpret(line: Str, target: Word) -> Heard {
     }
   }
 
+  claim if result is :story(_) { line.trim().starts_with("/") }
+
   if names(line, target) { return :the_word }
 
   typed = words_in(line)
   if command_in(line.trim(), typed.join(" ")) is some(command) { return :command(command) }
-  if line.trim().starts_with("/") { return :unknown_command }
+  if line.trim().strip_prefix("/") is some(command) {
+    return if story_request(command) is some(request) { :story(request) } else { :unknown_command }
+  }
 
   offered = without_padding(typed)
   if offered.is_empty() { return :nothing }
@@ -73,6 +79,15 @@ fn command_in(line: Str, words: Str) -> Command? {
   if line.starts_with("/") { return Command.from_name(words) }
   if line == "?" { return :help }
   if words == "quit" { :quit } else { none }
+}
+
+// `command` is what follows the slash.
+fn story_request(command: Str) -> Request? {
+  lowered = command.trim().lower_ascii()
+  rest = try lowered.strip_prefix("story")
+  next = rest.get(0) else return :whole
+  if next.is_letter() { return none }
+  if rest.trim().parse_digits(10) is some(number) { :only(number) } else { :unclear }
 }
 
 // Whether the player may have meant a command by a line that she hears like any other.

@@ -127,6 +127,16 @@ test "commands" {
   expect heard(each("/", "/needle", "/hint", "/exit")) == :unknown_command
 }
 
+test "/story takes a number, or nothing" {
+  expect heard(each("/story", " /STORY ", "/ story")) == :story(:whole)
+  expect heard(each("/story 2", "/Story\t02 ", "/story2")) == :story(:only(2))
+  rest = each("two", "-1", "+1", "1.5", "1 2", "2nd", "?", "針", "99999999999999999999")
+  expect heard("/story {rest}") == :story(:unclear)
+  expect heard(each("/storybook", "/2 story")) == :unknown_command
+  expect heard(each("story", "story 2")) is not :story(_)
+  expect heard("/story thimble") == :the_word
+}
+
 test "what only resembles a command is heard like any other line" {
   expect heard(each("help", "Help!")) == :guess(word("help"))
   expect heard(each("chat", "hint", "exit", "goodbye")) == :unknown_word

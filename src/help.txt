@@ -3,4 +3,5 @@ When she loses a word, type a guess. One that's like it in meaning or in sound c
   sides. Whatever she's sure of is true.
 /chat changes the subject, which clears her head and brings back a clue. Find a word with one chat
   at most, and she'll tell you a secret.
-/notes shows what you have. /help repeats this, and /quit leaves.
+/notes shows what you have. /story reads her story back, and /story 2 just its second passage. /help
+  repeats this, and /quit leaves.

@@ -26,7 +26,9 @@ const help_text: Str = embed "help.txt"
 
 pub fn help() -> Line { :note(help_text.trim().replace("\n  ", " ")) }
 
-pub fn reminder() -> Line { :note("Type a word, or /chat, /notes, /help or /quit.") }
+pub fn reminder() -> Line {
+  :note("Type a word, or /chat, /notes, /story, /help or /quit.")
+}
 
 // Each line is what the player does, a bar, and her answer.
 const small_talk_text: Str = embed "small_talk.txt"

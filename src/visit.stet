@@ -6,6 +6,7 @@ import ./script { Line }
 import ./search { Search }
 import ./shop
 import ./story { Passage }
+import ./storybook { Secret }
 import ./voice
 
 pub type Visit {
@@ -13,10 +14,11 @@ pub type Visit {
   pub readonly words_found: Size,
   pub readonly search: Search,
   pub readonly has_left: Bool = false,
-  secrets_heard: Size = 0,
+  secrets: List<Secret>,
   phrasing: Phrasing = Phrasing(),
 }
   claim @words_found <= @passages.size
+  claim @secrets.size == @words_found
   claim if @words_found < @passages.size { @search.lost == @passages[@words_found].lost }
 
 // Whether she has only just lost the word of that passage.
@@ -31,8 +33,14 @@ spec fn Visit.starts_at(self, position: Int) -> Bool {
 pub fn Visit.new(passages: [Passage], words_found: Size = 0) -> Visit {
   require words_found < passages.size
   claim result.passages == passages and result.starts_at(words_found)
+  claim every secret in result.secrets { secret == :skipped }
 
-  Visit { passages: copy passages, words_found, search: search_for(passages[words_found]) }
+  Visit {
+    passages: copy passages,
+    words_found,
+    search: search_for(passages[words_found]),
+    secrets: List.filled(words_found, Secret.skipped),
+  }
 }
 
 // Picks the story up after a word that was found on an earlier visit.
@@ -75,10 +83,9 @@ pub fn Visit.opening(self) -> List<Line> {
 }
 
 fn Visit.lead_in(self) -> List<Line> {
-  passage = @passages[@words_found]
   [
-    :heading("{passage.title} (word {@words_found + 1} of {@passages.size})"),
-    :speech(passage.lead_in),
+    storybook.heading(@passages, @words_found),
+    :speech(@passages[@words_found].lead_in),
     :speech(voice.clue(@search.clues[0])),
   ]
 }
@@ -102,7 +109,12 @@ pub fn Visit.hear(edit self, line: Str) -> List<Line> {
     hearing.names(line, old @search.lost.word) and old @search.subject_changes <= 1
   claim if @words_found > old @words_found { result.has(:speech(passage.sequel)) }
   claim if earns_the_secret { result.has(:speech(passage.secret)) }
-  claim @secrets_heard == old @secrets_heard + if earns_the_secret { 1 } else { 0 }
+  claim @secrets
+    == if @words_found == old @words_found {
+      old @secrets
+    } else {
+      old @secrets + [if earns_the_secret { Secret.earned } else { Secret.missed }]
+    }
 
   // Until then no clue is lost, and only a change of subject shifts what's stuck.
   claim if @words_found == old @words_found {
@@ -148,6 +160,14 @@ pub fn Visit.hear(edit self, line: Str) -> List<Line> {
 
   claim @has_left == (heard is :command(:quit))
 
+  // Reading the story back changes nothing, and tells nothing that hasn't been earned.
+  claim if heard is :story(_) { identical(self, old self) }
+  claim if heard is :story(_) {
+    every told in result {
+      if told is :speech(words) { storybook.is_earned(words, @passages, @secrets) }
+    }
+  }
+
   // No guess can cost a chat.
   claim if not line.trim().starts_with("/") {
     @search.subject_changes <= old @search.subject_changes
@@ -160,6 +180,7 @@ pub fn Visit.hear(edit self, line: Str) -> List<Line> {
       voice.reaction(guess, reaction, @search.distractions, edit @phrasing)
     }
     :command(command) => @obey(command)
+    :story(request) => storybook.pages(@passages, @secrets, request)
     :misspelling => [:speech("Oh! That's got most of its letters. Try it another way.")]
     :unknown_word => [:speech(voice.unknown_word(edit @phrasing))]
     :several_words => [:speech("One word at a time, love, or I'll drop the lot.")]
@@ -179,14 +200,18 @@ fn Visit.recover_word(edit self) -> List<Line> {
   ]
   if @search.chats_to_spare() >= 0 {
     lines += [:action(shop.confiding(edit @phrasing)), :speech(passage.secret)]
-    @secrets_heard += 1
+    @secrets.push(:earned)
+  } else {
+    @secrets.push(:missed)
   }
 
   @words_found += 1
-  if @words_found == @passages.size { return lines + shop.ending(@secrets_heard) }
+  if @words_found == @passages.size { return lines + shop.ending(@secrets_heard()) }
   @search = search_for(@passages[@words_found])
   lines + @lead_in()
 }
+
+fn Visit.secrets_heard(self) -> Size { @secrets.count(secret => secret == :earned) }
 
 fn Visit.obey(edit self, command: Command) -> List<Line> {
   match command {
