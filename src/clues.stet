@@ -127,3 +127,47 @@ pub fn LostWord.all_but_last_letter(self) -> Str {
 
   @word.spelling.first_bytes(@word.spelling.size - 1)
 }
+
+// A clue with its content left out, so that a saved game doesn't tell one that's held back.
+pub type SavedClue =
+  | recollection(position: Size)
+  | rhythm
+  | echo(Echo, spelling: Text)
+  | wrong_word
+  | letter_count
+  | first_letters(count: Size)
+
+pub fn LostWord.save_clue(self, clue: Clue) -> SavedClue {
+  match clue {
+    :recollection(recollection) =>
+      :recollection(@recollections.find(recollection) else panic("every clue is true"))
+    :rhythm(_) => :rhythm
+    :echo(echo, other) => :echo(echo, other.spelling)
+    :wrong_word(_) => :wrong_word
+    :letter_count(_) => :letter_count
+    :first_letters(letters) => :first_letters(letters.size)
+  }
+}
+
+// Returns none if it isn't a clue to this word.
+pub fn LostWord.restore_clue(self, saved: SavedClue) -> Clue? {
+  claim if result is some(clue) { is_true(clue, self) }
+
+  match saved {
+    :recollection(position) => :recollection(try @recollections.get(position))
+    :rhythm => :rhythm(@word.sound.rhythm())
+    :echo(echo, spelling) => {
+      other = try vocabulary.find(spelling)
+      if other.spelling == @word.spelling or not @word.sound.echoes(other.sound, echo) {
+        return none
+      }
+
+      :echo(echo, other)
+    }
+    :wrong_word => :wrong_word(@wrong_word)
+    :letter_count => :letter_count(@word.spelling.size)
+    :first_letters(count) if count < @word.spelling.size =>
+      :first_letters(@word.spelling.first_bytes(count))
+    :first_letters(_) => none
+  }
+}

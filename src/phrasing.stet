@@ -1,7 +1,10 @@
 // Keeps her from saying the same thing twice running.
+import bytes { Bytes }
 
 // How often each set of phrases has been drawn on. A set is known by its first phrase.
 pub type Phrasing { uses: Map<Text, Size> }
+
+pub Phrasing is Bytes
 
 pub fn Phrasing.new() -> Phrasing { Phrasing { uses: Map() } }
 

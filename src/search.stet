@@ -1,5 +1,5 @@
 // The hunt for one lost word: what she remembers so far, and what's in her way.
-import ./clues { Clue, LostWord }
+import ./clues { Clue, LostWord, SavedClue }
 import ./comparing { Comparison }
 import ./drifting { Drift }
 import ./vocabulary { Channel, Word }
@@ -265,3 +265,58 @@ const most_changes_for_a_secret = 1
 
 // Negative once the secret can't be earned.
 pub fn Search.chats_to_spare(self) -> Int { most_changes_for_a_secret - @subject_changes }
+
+// A search without its lost word. Guesses go by their spellings, so her vocabulary is free to grow.
+pub data SavedSearch {
+  clues: List<SavedClue>,
+  held_back: List<SavedClue>,
+  guesses: List<Text>,
+  distractions: List<(Text, Channel)>,
+  subject_changes: Size,
+}
+
+pub fn Search.saved(self) -> SavedSearch {
+  SavedSearch {
+    clues: @clues.map(clue => @lost.save_clue(clue)),
+    held_back: @held_back.map(clue => @lost.save_clue(clue)),
+    guesses: @guesses.map(guess => copy guess.spelling),
+    distractions: @distractions.map(stuck => (copy stuck.word.spelling, stuck.channel)),
+    subject_changes: @subject_changes,
+  }
+}
+
+// Returns none if what was saved would break the rules of a search for this word.
+pub fn restore(lost: LostWord, saved: SavedSearch) -> Search? {
+  claim if result is some(search) { search.lost == lost }
+
+  var told = List<Clue>(), held_back = List<Clue>()
+  for clue in saved.clues { told.push(try lost.restore_clue(clue)) }
+  for clue in saved.held_back { held_back.push(try lost.restore_clue(clue)) }
+
+  var guesses = List<Word>(), distractions = List<Distraction>()
+  for spelling in saved.guesses { guesses.push(try vocabulary.find(spelling)) }
+  for (spelling, channel) in saved.distractions {
+    distractions.push(Distraction { word: try vocabulary.find(spelling), channel })
+  }
+
+  if guesses.any(guess => guess.spelling == lost.word.spelling)
+      or distractions.any(stuck => not guesses.has(stuck.word))
+      or Channel.all.any(channel => distractions.count(stuck => stuck.channel == channel) > 1)
+      or held_back.any(clue => told.has(clue) or clue is :wrong_word(_))
+      or held_back.any(clue => not distractions.any(stuck => stuck.holds_back(clue))) {
+    return none
+  }
+
+  Search {
+    lost,
+    clues: told,
+    held_back,
+    guesses,
+    distractions,
+    subject_changes: saved.subject_changes,
+  }
+}
+
+fn Distraction.holds_back(self, clue: Clue) -> Bool {
+  (@channel == :meaning) == (clue is :recollection(_))
+}

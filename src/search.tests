@@ -116,3 +116,30 @@ test "a stuck channel gives no clues, and no clue is told twice" (offer: Offer, 
     }
   }
 }
+
+test "a saved search that breaks the rules isn't restored" {
+  saved = SavedSearch {
+    clues: [:rhythm],
+    held_back: [:recollection(1)],
+    guesses: ["pin", "bobbin"],
+    distractions: [("bobbin", :meaning)],
+    subject_changes: 0,
+  }
+
+  expect restore(thimble(), saved) is some(search) and search.saved() == saved
+
+  broken = each(
+    SavedSearch { ..saved, clues: [:recollection(2)] },
+    SavedSearch { ..saved, clues: [:recollection(1)] },
+    SavedSearch { ..saved, clues: [:first_letters(7)] },
+    SavedSearch { ..saved, clues: [:echo(:rhyme, "pin")] },
+    SavedSearch { ..saved, clues: [:echo(:rhyme, "thimble")] },
+    SavedSearch { ..saved, held_back: [:letter_count] },
+    SavedSearch { ..saved, held_back: [:wrong_word], distractions: [("bobbin", :sound)] },
+    SavedSearch { ..saved, guesses: ["pin"] },
+    SavedSearch { ..saved, guesses: ["bobbin", "xyzzy"] },
+    SavedSearch { ..saved, guesses: ["bobbin", "thimble"] },
+    SavedSearch { ..saved, distractions: [("bobbin", :meaning), ("pin", :meaning)] },
+  )
+  expect restore(thimble(), broken) is none
+}

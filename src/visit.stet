@@ -1,9 +1,10 @@
 // One visit to her shop: the story, told a word at a time.
+import bytes { Bytes }
 import ./hearing { Command }
 import ./notebook
 import ./phrasing { Phrasing }
 import ./script { Line }
-import ./search { Search }
+import ./search { SavedSearch, Search }
 import ./shop
 import ./story { Passage }
 import ./storybook { Secret }
@@ -231,4 +232,28 @@ fn Visit.chat(edit self) -> List<Line> {
 pub fn Visit.leave(edit self) -> List<Line> {
   @has_left = true
   shop.goodbye(@passages[..@words_found].last().map(passage => copy passage.lost.word))
+}
+
+// All that a visit has to remember. A finished one has the search for the last word.
+pub data SavedVisit { secrets: List<Secret>, search: SavedSearch, phrasing: Phrasing }
+
+pub SavedVisit is Bytes { is_saved = true }
+
+pub fn Visit.saved(self) -> SavedVisit {
+  SavedVisit { secrets: @secrets, search: @search.saved(), phrasing: @phrasing }
+}
+
+// Returns none if it isn't a visit to this story.
+pub fn restore(passages: [Passage], saved: SavedVisit) -> Visit? {
+  words_found = saved.secrets.size
+  if words_found > passages.size { return none }
+  passage = try passages.get(min(words_found, passages.size - 1))
+
+  Visit {
+    passages: copy passages,
+    words_found,
+    search: try search.restore(passage.lost, saved.search),
+    secrets: saved.secrets,
+    phrasing: saved.phrasing,
+  }
 }

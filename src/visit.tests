@@ -469,3 +469,45 @@ test "/story has just the secrets that she told, and never the word or what foll
     told += visit.hear(sought)
   }
 }
+
+fn Visit.after_a_break(self) -> Visit {
+  restore(story.passages, @saved()) else panic("a visit can be restored")
+}
+
+test "a visit that's restored after every line goes just as one that isn't" (
+  start: Position,
+  moves: List<Move>,
+) {
+  var stayed = Visit(story.passages, start), came_back = Visit(story.passages, start)
+  for move in moves.first_items(20) {
+    line = stayed.line_for(move)
+    expect came_back.hear(line) == stayed.hear(line)
+    if stayed.has_left { return }
+    came_back = came_back.after_a_break()
+    expect came_back == stayed
+    if stayed.is_over() { return }
+  }
+}
+
+test "every kind of clue is restored, whether it's told or held back" {
+  var visit = Visit(story.passages, each(0..story.passages.size))
+  lost = copy visit.search.lost
+  for channel in Channel.all {
+    for word in vocabulary.words.filter(word => comparing.is_confusable(lost, word, channel)) {
+      if word == lost.word { continue }
+      _ = visit.hear(word.spelling)
+      expect visit.after_a_break() == visit
+    }
+  }
+
+  for _ in 0..25 {
+    _ = visit.hear("/chat")
+    expect visit.after_a_break() == visit
+  }
+}
+
+test "a visit can't be restored past the end of the story" {
+  saved = Visit(story.passages).saved()
+  expect restore(story.passages, SavedVisit { ..saved, secrets: List.filled(16, Secret.earned) })
+    is none
+}
