@@ -5,3 +5,4 @@ When she loses a word, type a guess. One that's like it in meaning or in sound c
   at most, and she'll tell you a secret.
 /notes shows what you have. /story reads her story back, and /story 2 just its second passage. /help
   repeats this, and /quit leaves.
+To keep your game between evenings, run it with --save FILE.

@@ -1,39 +1,70 @@
 // Plays the game on standard input and output, a line at a time.
 import cli
 import io
-import ./script
+import ./save_file { SaveFile }
+import ./script { Line }
 import ./story
-import ./visit { Visit }
+import ./visit { CannotResume, Visit }
 
-// Help a tailor find the words that she keeps just missing.
+// Help a tailor find the words that she keeps just missing. As you play, /story reads back her
+// story so far, and /help lists the other commands.
 data Options {
-  after: Text?,  // carry on from the last word that you found
+  after: Text?,     // carry on from the last word that you found
+  save: cli.File?,  // keep the game in FILE, and carry on from it if it exists
 }
 
-Options is cli.Cli { after as "--after WORD" }
+Options is cli.Cli { after as "--after WORD", save as "--save FILE" }
 
-fn play(take visit: Visit) {
-  io.write_stdout(script.lay_out(visit.opening()))
-  var input = io.stdin()
-  while not visit.is_over() {
-    reply = match input.read_line() {
-      some(line) => visit.hear(line.utf8_lossy())
-      none => visit.leave()
-    }
-
-    io.write_stdout(script.lay_out(reply))
+fn begin(after: Text?) -> Visit {
+  if after is some(last_word) {
+    visit.resume(story.passages, last_word)
+  } else {
+    Visit(story.passages)
   }
+}
+
+fn play(take visit: Visit, opening: [Line], file: read SaveFile?) {
+  io.write_stdout(script.lay_out(opening))
+  var input = io.stdin()
+  while not visit.is_over() { answer(edit visit, input.read_line(), file) }
+}
+
+// There's no line at the end of the input.
+fn answer(edit visit: Visit, line: [u8]?, file: read SaveFile?) {
+  reply = if line is some(typed) { visit.hear(typed.utf8_lossy()) } else { visit.leave() }
+  if file is some(save) { save.keep(visit) }
+  io.write_stdout(script.lay_out(reply))
+}
+
+fn play_unsaved(after: Text?) {
+  start = begin(after)
+  play(start, start.opening(), none)
+}
+
+fn play_saved(named: cli.File, after: Text?) {
+  file = save_file.open(named.path())
+  found = file.read(story.passages)
+  is_return = found is not none
+  if is_return and after is not none { fail file.error(:already_begun) }
+
+  var start = found else begin(after)
+  start.save_name = named.text()
+  if not is_return { file.create(start) }
+  play(start, if is_return { start.opening_on_return() } else { start.opening() }, file)
 }
 
 fn main() -> u8 {
   options = cli.read<Options>("tongue") catch e { return cli.report(e) }
-  start = match options.after {
-    none => Visit(story.passages)
-    some(last_word) => visit.resume(story.passages, last_word) catch e {
-      return cli.report(cli.invalid("tongue", e.message))
+  match options.save {
+    some(named) => play_saved(named, options.after)
+    none => play_unsaved(options.after)
+  } catch e {
+    return match e {
+      CannotResume(reason) => cli.report(cli.invalid("tongue", reason.message))
+      save_file.Error(failure) => io.report(1, "tongue: {failure}")
+      io.Error(failure) => io.report(1, "tongue: {failure}")
     }
   }
 
-  play(start) catch e { return io.report(1, "tongue: {e}") }
   0
 }

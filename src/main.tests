@@ -1,5 +1,8 @@
 // These tests run the real main on a simulated machine.
-import server/scenarios { becomes_true, run_command, start_command }
+import server/scenarios {
+  HostProcess, becomes_true, count_files_containing, main_host, read_file_bytes, run_command,
+  start_command, write_file,
+}
 
 fn with_game(scene: fn()) { scenarios.run(main, autostart: false, scene) }
 
@@ -51,5 +54,167 @@ test "there's no way in by a wrong word, or by the last one" with scenarios {
     refused = run_command("--after {word}")
     expect (refused.exit_code, refused.stdout) == (2, "")
     expect refused.stderr.contains(message)
+  })
+}
+
+fn unwrapped(page: Str) -> Text { page.words().list().join(" ") }
+
+// Runs the game with a line for each of the typed words, and returns what it printed.
+fn evening(typed: Str, options: Str = "--save game") -> Text {
+  game = run_command(options, input: typed.words().map(line => "{line}\n").join(""))
+  expect (game.exit_code, game.stderr) == (0, "")
+  unwrapped(game.stdout)
+}
+
+fn comes_to_say(game: HostProcess, words: Str) -> Bool {
+  becomes_true(1s, () => unwrapped(game.stdout()).contains(words))
+}
+
+const goodbye = """
+  "Off you go, then. Mind the pins." [To carry on from here, run the game with --save game]
+  """
+
+test "a new saved game starts as any other does" with scenarios {
+  after = each("", "--after gondola")
+  with_game(() => {
+    expect evening("", "--save game {after}").cut_text("Off you go").0
+      == evening("", after).cut_text("Off you go").0
+    expect read_file_bytes("game") is not none
+  })
+}
+
+test "on my return, my notes take the place of her opening clue" with scenarios {
+  with_game(() => {
+    expect evening("pin bobbin pincushion glove /quit").ends_with(goodbye)
+    expect evening("") == unwrapped("""
+      ~ TIP OF HER TONGUE ~
+      Mrs Clarke has you back up on the stool before the door has shut.
+      [Type a word, or /chat, /notes, /story, /help or /quit.]
+      ~ Skelby, 1940 (word 1 of 15) ~
+      "{story.passages[0].lead_in}"
+      "It was to stop you getting hurt. It lived in the workbox, in among the cottons.
+      You could have lost it in an egg cup."
+      [Warm in meaning, nearest first: PIN, GLOVE, PINCUSHION, BOBBIN.
+      PINCUSHION is stuck. Guesses bring no clues to the meaning until you /chat.
+      You can still earn this secret, with 1 chat to spare.]
+      {goodbye}
+      """)
+    expect count_files_containing("finger") == 0 and count_files_containing("thimble") == 0
+
+    later = evening("pin /chat")
+    expect later.contains("We've had PIN, love.")
+    expect later.ends_with(
+      "There, that's shifted PINCUSHION. Oh! You wore it on the end of one finger.\" {goodbye}"
+    )
+  })
+}
+
+test "a chat stays spent, even if the game is killed" with scenarios {
+  with_game(() => {
+    expect evening("thimble /chat /quit").contains("the cat")
+    killed = start_command("--save game")
+    killed.type_text("/chat\n")
+    expect comes_to_say(killed, "It had a mahogany case, shaped like a banjo.")
+    killed.signal(:kill)
+    _ = killed.wait_for_exit(1s)
+    expect killed.stdout().contains("kettle") and not killed.stdout().contains("the cat")
+
+    third = evening("barometer")
+    expect third.contains("Where had we got to? Oh, yes. Her thimble. It was so big on me")
+    expect third.contains("She's lost her thread") and not third.contains("lino")
+
+    read_back = evening("/story /notes")
+    expect read_back.contains("I did swallow it, you know")
+    expect read_back.contains("[She kept this secret to herself.] ~ The moor, 1943")
+    expect not read_back.contains("lino") and not read_back.lower_ascii().contains("parachute")
+    expect read_back.ends_with("with 1 chat to spare.] {goodbye}")
+  })
+}
+
+test "the last line counts every evening, and a finished game is read back" with scenarios {
+  last_line = "[The end. She has trusted you with 3 of her 15 secrets.]"
+  var whole = ""
+  for at, passage in story.passages {
+    whole.add("~ {passage.title} (word {at + 1} of 15) ~ ")
+    whole.add("\"{passage.lead_in}\" \"{passage.sequel}\" ")
+    if at >= 12 { whole.add("\"{passage.secret}\" ") }
+  }
+
+  with_game(() => {
+    _ = evening("chrysanthemum /quit", "--save game --after gondola")
+    expect evening("cataract heirloom").ends_with("It has got dark outside. {last_line}")
+
+    finished = start_command("--save game")
+    expect finished.wait_for_exit(1s) == 0
+    expect unwrapped(finished.stdout()) == whole + last_line
+  })
+}
+
+// Splits what was printed into the opening, each reply and the goodbye.
+fn pages_of(file: Str, lines: [Str]) -> List<Text> {
+  printed = run_command("--save {file}", input: lines.join("\n")).stdout
+  printed.split_text("\n\n\n").map(page => "{page}")
+}
+
+test "her replies are the same in one run as with a run for each line" with scenarios {
+  lines = "pin xyzzy /chat thimble xyzzy perimeter /story /chat /notes".words().list()
+  with_game(() => {
+    replies = lines.map(line => pages_of("many", [line])[1])
+    expect replies == pages_of("one", lines)[1..=9]
+    expect replies[4].contains("I can't place that one, so I couldn't say if it's near or far.")
+  })
+}
+
+fn expect_refusal(file: Str, why: Str, options: Str = "") {
+  before = read_file_bytes(file)
+  refused = run_command("--save {file} {options}", input: "pin\n")
+  expect (refused.exit_code, refused.stdout) == (1, "")
+  expect refused.stderr.starts_with("tongue: {file}: ") and refused.stderr.contains(why)
+  expect refused.stderr.lines().size == 1
+  expect read_file_bytes(file) == before
+}
+
+test "a file that can't be used is refused, and left as it was" with scenarios {
+  with_game(() => {
+    _ = evening("pin bobbin pincushion glove")
+    whole = read_file_bytes("game") else panic("it was saved")
+    var changed = copy whole
+    changed[whole.size / 2] ^= 1
+    for contents in [concat(["eggs, milk"]), [], copy whole[..whole.size / 2], changed] {
+      write_file("other", contents)
+      expect_refusal("other", "isn't a whole, undamaged saved game")
+    }
+
+    write_file("folder/list", "eggs")
+    expect_refusal("folder", "folder")
+    expect_refusal("nowhere/game", "no such file or folder")
+    for word in ["lapel", "needle"] { expect_refusal("game", "--after", "--after {word}") }
+  })
+}
+
+test "a wrong word after --after doesn't start a saved game" with scenarios {
+  with_game(() => {
+    expect run_command("--save game --after needle") == run_command("--after needle")
+    expect read_file_bytes("game") is none
+  })
+}
+
+test "without --save, the story can be read back and nothing is written" with scenarios {
+  first = story.passages[0]
+  with_game(() => {
+    game = run_command("", input: "thimble\n/story 1\n/quit\n")
+    expect unwrapped(game.stdout).ends_with(unwrapped("""
+      ~ Skelby, 1940 (word 1 of 15) ~ "{first.lead_in}" "{first.sequel}" "{first.secret}"
+      "Off you go, then. Mind the pins." [To carry on from here, run the game with --after thimble]
+      """))
+    expect main_host().edit_disk(disk => disk.files.size) == 0
+  })
+}
+
+test "the instructions and --help tell of --save and /story" with scenarios {
+  options = each("", "--help")
+  with_game(() => {
+    told = evening("", options)
+    expect told.contains("--save FILE") and told.contains("/story")
   })
 }

@@ -5,6 +5,12 @@ pub type Line = heading(Text) | speech(Text) | action(Text) | note(Text)
 
 const width = 72.0
 
+// This stands for a space that has to stay as it is. No file's name can have one in it.
+const hard_space = "\u{0}"
+
+// Keeps a file's name on one row, with all of its spaces.
+pub fn unbroken(name: Str) -> Text { name.replace(" ", hard_space) }
+
 // Everything is indented, so that what the player types stands out at the margin.
 pub fn lay_out(lines: [Line]) -> Text {
   var page = "\n"
@@ -27,7 +33,7 @@ pub fn lay_out(lines: [Line]) -> Text {
     page.add("\n")
   }
 
-  page
+  page.replace(hard_space, " ")
 }
 
 expect lay_out([:heading("Leeds"), :speech("Well."), :action("She sews."), :note("One.\nTwo.")])
@@ -35,3 +41,6 @@ expect lay_out([:heading("Leeds"), :speech("Well."), :action("She sews."), :note
 
 expect lay_out([:speech("word ".repeat(15) + "end")])
   == "\n    \"{"word ".repeat(13)}word\n     word end\"\n\n"
+
+expect lay_out([:note("word ".repeat(13) + unbroken("my  own game"))])
+  == "\n    [{"word ".repeat(12)}word\n     my  own game]\n\n"

@@ -1,7 +1,6 @@
 // What goes on in the shop, around the story.
 import ./phrasing { Phrasing }
 import ./script { Line }
-import ./vocabulary { Word }
 
 pub fn welcome() -> List<Line> {
   [
@@ -13,13 +12,14 @@ pub fn welcome() -> List<Line> {
   ]
 }
 
-pub fn welcome_back(last_told: Text) -> List<Line> {
-  [
+pub fn welcome_back(last_told: Text?) -> List<Line> {
+  greeting: List<Line> = [
     :heading("TIP OF HER TONGUE"),
     :action("Mrs Clarke has you back up on the stool before the door has shut."),
     reminder(),
-    :speech("Where had we got to? Oh, yes. {last_told}"),
   ]
+  recap = last_told else return greeting
+  greeting + [:speech("Where had we got to? Oh, yes. {recap}")]
 }
 
 const help_text: Str = embed "help.txt"
@@ -50,17 +50,20 @@ pub fn confiding(edit phrasing: Phrasing) -> Text {
   ])
 }
 
-pub fn ending(secrets_heard: Size) -> List<Line> {
-  [
-    :action(
-      "She bites off the thread, and hands you down from the stool. It has got dark outside."
-    ),
-    :note("The end. She trusted you with {secrets_heard.with_noun("secret", "secrets")} today."),
-  ]
+pub fn ending() -> Line {
+  :action("She bites off the thread, and hands you down from the stool. It has got dark outside.")
 }
 
-pub fn goodbye(last_found: Word?) -> List<Line> {
+pub fn secrets_today(heard: Size) -> Line {
+  :note("The end. She trusted you with {heard.with_noun("secret", "secrets")} today.")
+}
+
+pub fn secrets_in_all(heard: Size, total: Size) -> Line {
+  :note("The end. She has trusted you with {heard} of her {total} secrets.")
+}
+
+pub fn goodbye(way_back: Text?) -> List<Line> {
   farewell = Line.speech("Off you go, then. Mind the pins.")
-  word = last_found else return [farewell]
-  [farewell, :note("To carry on from here, run the game with --after {word.spelling}")]
+  option = way_back else return [farewell]
+  [farewell, :note("To carry on from here, run the game with {option}")]
 }

@@ -15,6 +15,7 @@ pub type Visit {
   pub readonly words_found: Size,
   pub readonly search: Search,
   pub readonly has_left: Bool = false,
+  pub save_name: Text? = none,  // The file that the game is kept in, as the player named it.
   secrets: List<Secret>,
   phrasing: Phrasing = Phrasing(),
 }
@@ -79,17 +80,27 @@ fn search_for(passage: Passage) -> Search { Search(passage.lost, passage.offer) 
 pub fn Visit.is_over(self) -> Bool { @has_left or @words_found == @passages.size }
 
 pub fn Visit.opening(self) -> List<Line> {
-  if @words_found == 0 { return shop.welcome() + @lead_in() }
-  shop.welcome_back(@passages[@words_found - 1].sequel) + @lead_in()
+  (if @words_found == 0 { shop.welcome() } else { @welcome_back() }) + @lead_in()
 }
 
-fn Visit.lead_in(self) -> List<Line> {
-  [
-    storybook.heading(@passages, @words_found),
-    :speech(@passages[@words_found].lead_in),
-    :speech(voice.clue(@search.clues[0])),
-  ]
+// The opening of a visit that has been restored.
+pub fn Visit.opening_on_return(self) -> List<Line> {
+  if @words_found == @passages.size {
+    return storybook.pages(@passages, @secrets, :whole) + [@last_line()]
+  }
+
+  @welcome_back() + @this_passage() + notebook.pages(@search)
 }
+
+fn Visit.welcome_back(self) -> List<Line> {
+  shop.welcome_back(@passages[..@words_found].last().map(passage => copy passage.sequel))
+}
+
+fn Visit.this_passage(self) -> List<Line> {
+  [storybook.heading(@passages, @words_found), :speech(@passages[@words_found].lead_in)]
+}
+
+fn Visit.lead_in(self) -> List<Line> { @this_passage() + [:speech(voice.clue(@search.clues[0]))] }
 
 pub fn Visit.hear(edit self, line: Str) -> List<Line> {
   require not @is_over()
@@ -207,12 +218,19 @@ fn Visit.recover_word(edit self) -> List<Line> {
   }
 
   @words_found += 1
-  if @words_found == @passages.size { return lines + shop.ending(@secrets_heard()) }
+  if @words_found == @passages.size { return lines + [shop.ending(), @last_line()] }
   @search = search_for(@passages[@words_found])
   lines + @lead_in()
 }
 
-fn Visit.secrets_heard(self) -> Size { @secrets.count(secret => secret == :earned) }
+fn Visit.last_line(self) -> Line {
+  heard = @secrets.count(secret => secret == :earned)
+  if @save_name is none {
+    shop.secrets_today(heard)
+  } else {
+    shop.secrets_in_all(heard, @passages.size)
+  }
+}
 
 fn Visit.obey(edit self, command: Command) -> List<Line> {
   match command {
@@ -231,7 +249,13 @@ fn Visit.chat(edit self) -> List<Line> {
 
 pub fn Visit.leave(edit self) -> List<Line> {
   @has_left = true
-  shop.goodbye(@passages[..@words_found].last().map(passage => copy passage.lost.word))
+  shop.goodbye(@way_back())
+}
+
+// The option that leads back to this passage, if it takes one.
+fn Visit.way_back(self) -> Text? {
+  if @save_name is some(name) { return "--save {script.unbroken(name)}" }
+  @passages[..@words_found].last().map(passage => "--after {passage.lost.word.spelling}")
 }
 
 // All that a visit has to remember. A finished one has the search for the last word.
