@@ -1,4 +1,7 @@
 // These tests run the real main on a simulated machine.
+import file_details
+import sim
+import tasks
 import server/scenarios {
   HostProcess, becomes_true, count_files_containing, main_host, read_file_bytes, run_command,
   start_command, write_file,
@@ -216,5 +219,45 @@ test "the instructions and --help tell of --save and /story" with scenarios {
   with_game(() => {
     told = evening("", options)
     expect told.contains("--save FILE") and told.contains("/story")
+  })
+}
+
+test "a second game is refused while the first is running, but not once it's killed"
+    with scenarios {
+  name = each("game", "./game", "link")
+  with_game(() => {
+    first = start_command("--save game")
+    first.type_text("pin\n")
+    expect comes_to_say(first, "workbox")
+    main_host().run_function(() => file_details.make_symlink("game", "link"))
+    expect_refusal(name, "another running game is using it")
+    _ = evening("thimble", "--save another")
+
+    first.type_text("cow\n")
+    expect comes_to_say(first, "COW...")
+    first.signal(:kill)
+    _ = first.wait_for_exit(1s)
+    third = evening("", "--save {name}")
+    expect third.contains("nearest first: PIN.") and third.contains("Cold: COW.")
+  })
+}
+
+test "of three games that start at once, each is refused or has its guess kept" with scenarios {
+  is_begun = each(false, true)
+  guesses = ["PIN", "COW", "HAT"]
+  with_game(() => {
+    if is_begun { _ = evening("") }
+    games = simulate(only: [], () => {
+      tasks.map_index(3, at => run_command("--save game", input: guesses[at]))
+    })
+
+    expect games.any(game => game.exit_code == 0)
+    notes = evening("")
+    for at, game in games {
+      expect notes.cut_text("word 1 of").1?.contains(guesses[at]) == (game.exit_code == 0)
+      if game.exit_code != 0 {
+        expect game.stdout == "" and game.stderr.contains("another running game")
+      }
+    }
   })
 }

@@ -5,11 +5,12 @@ import ./saved_game
 import ./story { Passage }
 import ./visit { Visit }
 
-pub type SaveFile { path: Path }
+pub type SaveFile { path: Path, lock: io.Lock }
 
 pub type Problem =
   | not_a_game
   | already_begun
+  | in_use
   | cannot_open(FsError)
   | cannot_create(FsError)
   | cannot_save(FsError)
@@ -22,6 +23,7 @@ pub Error is Shown {
     system.unquoted_line(match @problem {
       :not_a_game => "{name}: it isn't a whole, undamaged saved game"
       :already_begun => "{name}: it already exists, so leave out --after to carry on from it"
+      :in_use => "{name}: another running game is using it"
       :cannot_open(reason) => "{io.error(@path, reason).unquoted()}, so it can't be opened"
       :cannot_create(reason) => "{io.error(@path, reason).unquoted()}, so it can't be created"
       :cannot_save(reason) => "{io.error(@path, reason).unquoted()}, so the game can't be saved"
@@ -31,13 +33,21 @@ pub Error is Shown {
 
 pub fn SaveFile.error(self, problem: Problem) -> Error { Error { path: @path, problem } }
 
+// Keeps other games out of the file until the result is dropped, or this one is killed.
 pub fn open(path: Path) -> SaveFile {
-  is_something_else = (io.exists(path) and not begins_like_a_game(path)) catch e {
-    fail Error { path, problem: :cannot_open(e.reason) }
+  lock = io.lock(lock_path(path), wait: 0s) catch io.Error(e) {
+    fail Error { path, problem: if e.reason == :busy { :in_use } else { :cannot_open(e.reason) } }
   }
 
-  if is_something_else { fail Error { path, problem: :not_a_game } }
-  SaveFile { path }
+  SaveFile { path, lock }
+}
+
+// Each save replaces the file, so the lock is on another beside it. That goes by the file's real
+// name, so that a link to it leads to the same lock.
+fn lock_path(path: Path) -> Path {
+  if not io.exists(path) { return "{path}.lock" }
+  if not begins_like_a_game(path) { fail Error { path, problem: :not_a_game } }
+  system.any_path("{io.real_path(path)}.lock")
 }
 
 // The name may be a mistake, so this doesn't wait on a pipe or read all of a huge file.
