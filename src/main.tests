@@ -4,7 +4,7 @@ import sim
 import tasks
 import server/scenarios {
   HostProcess, becomes_true, count_files_containing, main_host, read_file_bytes, run_command,
-  start_command, write_file,
+  set_disk_fault, start_command, write_file,
 }
 
 fn with_game(scene: fn()) { scenarios.run(main, autostart: false, scene) }
@@ -259,5 +259,43 @@ test "of three games that start at once, each is refused or has its guess kept" 
         expect game.stdout == "" and game.stderr.contains("another running game")
       }
     }
+  })
+}
+
+test "if saving fails, the game stops in place of that reply" with scenarios {
+  line = each("thimble", "/chat", "/quit")
+  with_game(() => {
+    game = start_command("--save game")
+    game.type_text("pin\n")
+    expect comes_to_say(game, "in among the cottons.")
+    (seen, kept) = (game.stdout(), read_file_bytes("game"))
+
+    set_disk_fault(:full)
+    game.type_text("{line}\n")
+    expect game.wait_for_exit(1s) == 1
+    expect game.stdout() == seen and read_file_bytes("game") == kept
+    expect game.stderr().starts_with("tongue: game: ") and game.stderr().lines().size == 1
+    expect game.stderr().contains("can't be saved")
+  })
+}
+
+test "after a kill, a power cut or a failing disk, the file has all that I've seen" with scenarios {
+  lines = ["pin", "/chat", "thimble"]
+  with_game(() => {
+    // The game as it is before those lines, and after each.
+    var stages = List<List<u8>>()
+    for count in 0..=lines.size {
+      _ = evening(lines[..count].join(" "), "--save stage{count}")
+      stages.push(read_file_bytes("stage{count}") else panic("it was saved"))
+    }
+
+    printed = simulate(() => run_command("--save game", input: lines.join("\n"))).stdout
+    replies_seen = ["PIN...", "the cat", "THIMBLE!"].count(words => printed.contains(words))
+    match read_file_bytes("game") {
+      some(kept) => expect stages[replies_seen..].has(kept)
+      none => expect printed == ""
+    }
+
+    expect evening("").ends_with(goodbye)
   })
 }
