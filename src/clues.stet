@@ -149,6 +149,22 @@ pub fn LostWord.save_clue(self, clue: Clue) -> SavedClue {
   }
 }
 
+// Whether any word that the clue names is one of hers.
+pub spec fn is_in_her_words(clue: Clue) -> Bool {
+  clue is not :echo(_, _) or (clue is :echo(_, word) and vocabulary.find(word.spelling) == word)
+}
+
+pub proof fn a_clue_is_restored(lost: LostWord, clue: Clue) {
+  require is_true(clue, lost) and is_in_her_words(clue)
+  claim lost.restore_clue(lost.save_clue(clue)) == clue
+
+  prove if clue is :recollection(_) { lost.restore_clue(lost.save_clue(clue)) == clue }
+  prove if clue is :echo(_, _) { lost.restore_clue(lost.save_clue(clue)) == clue }
+  prove if clue is :first_letters(letters) {
+    lost.word.spelling.first_bytes(letters.size) == letters
+  }
+}
+
 // Returns none if it isn't a clue to this word.
 pub fn LostWord.restore_clue(self, saved: SavedClue) -> Clue? {
   claim if result is some(clue) { is_true(clue, self) }

@@ -15,6 +15,9 @@ data Options {
 
 Options is cli.Cli { after as "--after WORD", save as "--save FILE" }
 
+// A file is only ever locked, or saved whole.
+claim never uses files except [files.read, io.lock, io.save, io.save_new]
+
 fn begin(after: Text?) -> Visit {
   if after is some(last_word) {
     visit.resume(story.passages, last_word)
@@ -31,6 +34,12 @@ fn play(take visit: Visit, opening: [Line], file: read SaveFile?) {
 
 // There's no line at the end of the input.
 fn answer(edit visit: Visit, line: [u8]?, file: read SaveFile?) {
+  // No reply is printed until the game that it leads to has been saved.
+  claim before io.write_stdout(_) { file is none or SaveFile.keep returned _ }
+  claim if succeeds and file is not none {
+    any SaveFile.keep(_, kept) returned _ { identical(kept, visit) }
+  }
+
   reply = if line is some(typed) { visit.hear(typed.utf8_lossy()) } else { visit.leave() }
   if file is some(save) { save.keep(visit) }
   io.write_stdout(script.lay_out(reply))

@@ -73,5 +73,11 @@ pub fn SaveFile.create(self, visit: Visit) {
 }
 
 pub fn SaveFile.keep(self, visit: Visit) {
+  claim if succeeds {
+    any io.save(path, contents, is_durable) returned _ {
+      path == @path and contents == saved_game.encode(visit) and is_durable
+    }
+  }
+
   io.save(@path, saved_game.encode(visit)) catch e { fail @error(:cannot_save(e.reason)) }
 }

@@ -289,15 +289,10 @@ pub fn Search.saved(self) -> SavedSearch {
 pub fn restore(lost: LostWord, saved: SavedSearch) -> Search? {
   claim if result is some(search) { search.lost == lost }
 
-  var told = List<Clue>(), held_back = List<Clue>()
-  for clue in saved.clues { told.push(try lost.restore_clue(clue)) }
-  for clue in saved.held_back { held_back.push(try lost.restore_clue(clue)) }
-
-  var guesses = List<Word>(), distractions = List<Distraction>()
-  for spelling in saved.guesses { guesses.push(try vocabulary.find(spelling)) }
-  for (spelling, channel) in saved.distractions {
-    distractions.push(Distraction { word: try vocabulary.find(spelling), channel })
-  }
+  told = try restore_clues(lost, saved.clues)
+  held_back = try restore_clues(lost, saved.held_back)
+  guesses = try restore_guesses(saved.guesses)
+  distractions = try restore_distractions(saved.distractions)
 
   if guesses.any(guess => guess.spelling == lost.word.spelling)
       or distractions.any(stuck => not guesses.has(stuck.word))
@@ -317,6 +312,84 @@ pub fn restore(lost: LostWord, saved: SavedSearch) -> Search? {
   }
 }
 
+fn restore_clues(lost: LostWord, saved: [SavedClue]) -> List<Clue>? {
+  claim match result {
+    some(restored) => restored.size == saved.size
+      and every at, clue in saved { lost.restore_clue(clue) == restored[at] }
+    none => any clue in saved { lost.restore_clue(clue) is none }
+  }
+
+  claim if result is some(restored) {
+    every clue in restored { clues.is_true(clue, lost) }
+  }
+
+  var restored = List<Clue>()
+  for clue in saved { restored.push(try lost.restore_clue(clue)) }
+  restored
+}
+
+fn restore_guesses(saved: [Text]) -> List<Word>? {
+  claim match result {
+    some(restored) => restored.size == saved.size
+      and every at, spelling in saved { vocabulary.find(spelling) == restored[at] }
+    none => any spelling in saved { vocabulary.find(spelling) is none }
+  }
+
+  var restored = List<Word>()
+  for spelling in saved { restored.push(try vocabulary.find(spelling)) }
+  restored
+}
+
+fn restore_distractions(saved: [(Text, Channel)]) -> List<Distraction>? {
+  claim match result {
+    some(restored) => restored.size == saved.size and every at, stuck in saved {
+      vocabulary.find(stuck.0) == restored[at].word and stuck.1 == restored[at].channel
+    }
+    none => any stuck in saved { vocabulary.find(stuck.0) is none }
+  }
+
+  var restored = List<Distraction>()
+  for (spelling, channel) in saved {
+    restored.push(Distraction { word: try vocabulary.find(spelling), channel })
+  }
+
+  restored
+}
+
 fn Distraction.holds_back(self, clue: Clue) -> Bool {
   (@channel == :meaning) == (clue is :recollection(_))
+}
+
+pub spec fn Search.is_in_her_words(self) -> Bool {
+  (every guess in @guesses { vocabulary.find(guess.spelling) == guess })
+    and (every clue in @clues { clues.is_in_her_words(clue) })
+    and every clue in @held_back { clues.is_in_her_words(clue) }
+}
+
+pub proof fn a_search_is_restored(search: Search) {
+  require search.is_in_her_words()
+  claim if restore(search.lost, search.saved()) returns restored { restored == search }
+
+  (lost, saved) = (search.lost, search.saved())
+  prove every clue in search.clues { lost.restore_clue(lost.save_clue(clue)) == clue } by {
+    clues.a_clue_is_restored(lost, clue)
+  }
+
+  prove every clue in search.held_back { lost.restore_clue(lost.save_clue(clue)) == clue } by {
+    clues.a_clue_is_restored(lost, clue)
+  }
+
+  prove if restore_clues(lost, saved.clues) returns restored { restored == search.clues }
+  prove if restore_clues(lost, saved.held_back) returns restored { restored == search.held_back }
+  prove if restore_guesses(saved.guesses) returns restored { restored == search.guesses }
+  prove if restore_distractions(saved.distractions) returns restored {
+    restored == search.distractions
+  }
+
+  // So it's the search's own parts that are checked, and they keep its rules.
+  prove Channel.all.all(
+    channel => search.distractions.count(stuck => stuck.channel == channel) <= 1
+  )
+  prove every clue in search.held_back { search.distractions.any(stuck => stuck.holds_back(clue)) }
+  prove if restore(lost, saved) returns restored { restored is not none }
 }

@@ -22,6 +22,7 @@ pub type Visit {
   claim @words_found <= @passages.size
   claim @secrets.size == @words_found
   claim if @words_found < @passages.size { @search.lost == @passages[@words_found].lost }
+  claim if @words_found == @passages.size { @passages.last()?.lost == @search.lost }
 
 // Whether she has only just lost the word of that passage.
 spec fn Visit.starts_at(self, position: Int) -> Bool {
@@ -280,4 +281,20 @@ pub fn restore(passages: [Passage], saved: SavedVisit) -> Visit? {
     secrets: saved.secrets,
     phrasing: saved.phrasing,
   }
+}
+
+// Her replies depend only on the visit, so they're the same after a break as without one.
+pub proof fn a_visit_is_restored(visit: Visit) {
+  require visit.search.is_in_her_words()
+  claim if restore(visit.passages, visit.saved()) returns restored {
+    restored is some(back)
+      and back.passages == visit.passages
+      and back.words_found == visit.words_found
+      and back.search == visit.search
+      and back.secrets == visit.secrets
+      and identical(back.phrasing, visit.phrasing)
+      and not back.has_left
+  }
+
+  search.a_search_is_restored(visit.search)
 }
