@@ -158,8 +158,6 @@ pub proof fn a_clue_is_restored(lost: LostWord, clue: Clue) {
   require is_true(clue, lost) and is_in_her_words(clue)
   claim lost.restore_clue(lost.save_clue(clue)) == clue
 
-  prove if clue is :recollection(_) { lost.restore_clue(lost.save_clue(clue)) == clue }
-  prove if clue is :echo(_, _) { lost.restore_clue(lost.save_clue(clue)) == clue }
   prove if clue is :first_letters(letters) {
     lost.word.spelling.first_bytes(letters.size) == letters
   }

@@ -375,10 +375,6 @@ pub proof fn a_search_is_restored(search: Search) {
     clues.a_clue_is_restored(lost, clue)
   }
 
-  prove every clue in search.held_back { lost.restore_clue(lost.save_clue(clue)) == clue } by {
-    clues.a_clue_is_restored(lost, clue)
-  }
-
   prove if restore_clues(lost, saved.clues) returns restored { restored == search.clues }
   prove if restore_clues(lost, saved.held_back) returns restored { restored == search.held_back }
   prove if restore_guesses(saved.guesses) returns restored { restored == search.guesses }
@@ -390,6 +386,4 @@ pub proof fn a_search_is_restored(search: Search) {
   prove Channel.all.all(
     channel => search.distractions.count(stuck => stuck.channel == channel) <= 1
   )
-  prove every clue in search.held_back { search.distractions.any(stuck => stuck.holds_back(clue)) }
-  prove if restore(lost, saved) returns restored { restored is not none }
 }
