@@ -65,6 +65,10 @@ pub fn resume(passages: [Passage], last_word: Str) -> Visit {
     }
   }
 
+  claim if succeeds {
+    every secret in result.secrets { secret == :skipped }
+  }
+
   position = passages.find_where(passage => hearing.names(last_word, passage.lost.word))
     else fail CannotResume.not_in_the_story
   if position + 1 == passages.size { fail CannotResume.story_is_over }
