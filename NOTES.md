@@ -1,7 +1,10 @@
 # Notes
 
 ## Open questions
-None.
+- What should she say to a slip of the word that I'm seeking? "Did you mean LAPEL, love?" would give
+  it away (rule 6), so she passes over that word as if it weren't hers. Most such slips already get
+  "That's got most of its letters", but not all: "lpael" is still a word that she doesn't know, and
+  "tihmble" is offered NIMBLE or TUMBLE. Should these get "most of its letters" too?
 
 ## Rules that must always hold
 1. The word I'm looking for doesn't change until I've found it.
@@ -9,7 +12,8 @@ None.
 3. Whatever she says she's sure of is true, including the number of syllables.
 4. When she says that one guess is nearer than another, in sound or in meaning, it is.
 5. A word that gets stuck stays stuck until the subject changes, and no longer.
-6. She never gives the word away, and I never lose a clue that I've earned.
+6. She never gives the word away, even to ask if I meant it, and I never lose a clue that I've
+   earned.
 7. I can't reach a dead end: there's always a way to get more help, up to the word's last letter.
 8. My notes never call a guess cold if it stirred a clue, and never disagree with a comparison that
    she made. A guess that releases a clue, or stirs one that's held back, is warm in that clue's way.
@@ -28,6 +32,9 @@ None.
 17. Looking inside the save file doesn't show me the word that I'm seeking, or a clue or secret that
     I haven't been told.
 18. A saved game still opens after words are added to her vocabulary.
+19. "Did you mean...?" costs me nothing and changes nothing: every later reply, my notes included, is
+    what it would have been had I not typed that line.
+20. A word that she knows is always taken as I typed it, and never questioned.
 
 ## Other rules
 - She recognizes the word anywhere in a line, in any case, split up, with an ending, or in a listed
@@ -37,6 +44,10 @@ None.
   words are refused, unless they join into one of hers, as "pin cushion" does.
 - A plural, or a word with ED or ING, is taken as the plain word, which is what she repeats and
   compares. That goes by spelling alone, so "pasted" is PAST. A synonym is a word of its own.
+- Slips are made one after another, so two can touch the same letters: "nedxele" is two from NEEDLE.
+  The letters that she counts are those of the word alone, without "is it a" and the like.
+- She may ask if I meant a word that I've already guessed, or one that she loses in another passage.
+  An irregular plural counts as a spelling, so "teath" is offered TOOTH.
 - A guess releases one clue at most. Repeating one changes nothing, even after a chat.
 - Two words end on the same sound if they agree from the last vowel on, whatever the stress. So
   PALACE and KISS both end like APPRENTICE.
