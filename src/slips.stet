@@ -1,7 +1,34 @@
 // Slips in typing. A slip is one letter added, dropped or changed, or two neighbours swapped.
+import ./vocabulary { Word }
+
+const most_offered = 3
+
+table slips_allowed(letters: Size) -> Int {
+  0..=2 => 0
+  3..=6 => 1
+  else  => 2
+}
+
+// Returns the words that she offers for one that she doesn't know. The lost word is passed over as
+// if it weren't hers, since asking about it would give it away.
+pub fn likeliest(typed: Str, known: [Word], lost: Word) -> List<Word> {
+  for slips in 1..=slips_allowed(typed.size) {
+    near = known.filter(word => is_near(typed, word, slips) and word.spelling != lost.spelling)
+    if not near.is_empty() {
+      return copy near.sorted_by(word => word.spelling[..]).first_items(most_offered)
+    }
+  }
+
+  []
+}
+
+fn is_near(typed: Str, word: Word, slips: Int) -> Bool {
+  is_within(typed, word.spelling, slips)
+    or word.other_spellings.any(other => is_within(typed, other, slips))
+}
 
 // Whether that many slips, or fewer, can turn `typed` into `meant`.
-pub fn is_within(typed: [u8], meant: [u8], slips: Int) -> Bool {
+fn is_within(typed: [u8], meant: [u8], slips: Int) -> Bool {
   if (typed.size - meant.size).abs() > slips { return false }
 
   agreed = typed.common_prefix(meant).size

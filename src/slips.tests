@@ -1,3 +1,5 @@
+import ./samples
+
 test "each kind of slip counts as one" {
   typed = each("neeedle", "nedle", "neadle", "needel", "eedle", "needlex", "enedle")
   expect is_within(typed, "needle", 1) and not is_within(typed, "needle", 0)
@@ -44,4 +46,73 @@ test "between any two short words, the count agrees with making the slips one by
       expect (typed, slips, miscounted) == (typed, slips, [])
     }
   }
+}
+
+fn offered(typed: Str, lost: Str = "thimble") -> Text {
+  likeliest(typed, vocabulary.words, samples.word(lost)).map(word => word.spelling).join(" ")
+}
+
+test "she allows no slip in two letters, one in three to six, and two in seven or more" {
+  expect offered(each("", "p", "pn", "px")) == ""
+  expect offered("pni") == "pin"
+  expect offered("neadle") == "needle"
+  expect offered(each("nedel", "neadel")) == ""
+  expect offered("neaddle") == "needle paddle"
+  expect offered("termometor") == "thermometer"
+  expect offered("termomitor") == ""
+}
+
+test "a word counts by its nearest spelling, and is offered once, as she says it" {
+  expect offered(each("colur", "kolor")) == "colour"
+  expect offered("teath").words().has("tooth")
+}
+
+test "she adds no endings to her words" { expect offered("pinns") == "" }
+
+test "the lost word neither is offered nor keeps another word out" {
+  expect offered("lpael") == "lapel"
+  expect offered("lpael", lost: "lapel") == ""
+  expect offered("tihmble", lost: "lapel") == "thimble"
+  expect offered("tihmble") == "nimble tumble"
+  expect offered("lase", lost: "lake") == "lace lose vase"
+}
+
+const alphabet = "abcdefghijklmnopqrstuvwxyz"
+
+// The slow model of what she offers.
+fn slowly_offered(typed: Str, lost: Str) -> Text {
+  if typed.size < 3 { return "" }
+
+  var reached = Set.of(with_a_slip(typed, alphabet))
+  var near = words_among(reached, lost)
+  if near.is_empty() and typed.size >= 7 {
+    reached.extend(reached.keys().flat_map(word => with_a_slip(word, alphabet)))
+    near = words_among(reached, lost)
+  }
+
+  near.sorted().first_items(3).join(" ")
+}
+
+fn words_among(spellings: Set<Text>, lost: Str) -> List<Text> {
+  vocabulary.words
+    .filter(word => ([word.spelling] + word.other_spellings).any(listed => spellings.has(listed)))
+    .map(word => word.spelling)
+    .filter(spelling => spelling != lost)
+}
+
+test "after up to three slips in any word, she offers what the slow model does" (
+  pick: u16,
+  mistakes: [u16?; 3],
+  is_lost: Bool,
+) {
+  meant = vocabulary.words[Int(pick) % vocabulary.words.size]
+  spellings = [meant.spelling] + meant.other_spellings
+  var typed = copy spellings[Int(pick) % spellings.size]
+  for mistake in mistakes.filter_map(each => each) {
+    choices = with_a_slip(typed, alphabet)
+    typed = choices[Int(mistake) % choices.size]
+  }
+
+  lost = if is_lost { meant.spelling[..] } else { "thimble" }
+  expect offered(typed, lost) == slowly_offered(typed, lost)
 }
