@@ -1,6 +1,7 @@
 // Makes sense of a line that the player typed.
 import unicode
 import ./edits
+import ./slips
 import ./storybook { Request }
 import ./vocabulary { Word }
 
@@ -9,7 +10,8 @@ pub type Command = chat | notes | help | quit
 pub type Heard =
   | the_word
   | guess(Word)
-  | misspelling  // of the lost word
+  | misspelling              // of the lost word
+  | slip(meant: List<Word>)  // an unknown word that's spelt nearly as these are
   | unknown_word
   | several_words
   | command(Command)
@@ -72,7 +74,11 @@ pub fn interpret(line: Str, target: Word) -> Heard {
 
   unknown = offered.filter(word => vocabulary.find(word) is none)
   if unknown.any(word => is_misspelling(word, target.spelling)) { return :misspelling }
-  if offered.size > 1 { :several_words } else { :unknown_word }
+  if offered.size > 1 { return :several_words }
+  if resembles_a_command(line) { return :unknown_word }
+
+  meant = slips.likeliest(joined, vocabulary.words, target)
+  if meant.is_empty() { :unknown_word } else { :slip(meant) }
 }
 
 fn command_in(line: Str, words: Str) -> Command? {

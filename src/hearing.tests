@@ -100,7 +100,8 @@ test "a guess may be padded, or written as two words" {
 
 test "what isn't a guess" {
   expect heard(each("thimbl", "thymble", "thimblerigger", "a silver thimple")) == :misspelling
-  expect heard(each("xyzzy", "thimphu", "thim")) == :unknown_word
+  expect heard(each("xyzzy", "thimphu")) == :unknown_word
+  expect heard("thim") == :slip([word("thin")])
   expect heard("needle and thread") == :several_words
   expect heard(each("", "  ", "123", "is it a", "針")) == :nothing
 }

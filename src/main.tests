@@ -112,6 +112,19 @@ test "on my return, my notes take the place of her opening clue" with scenarios 
   })
 }
 
+test "a word that she only asked about isn't in the saved game" with scenarios {
+  question = "\"Did you mean BOBBIN or ROBIN, love?\""
+  with_game(() => {
+    expect evening("pin bobin /quit").ends_with("{question} {goodbye}")
+    _ = evening("pin /quit", "--save unasked")
+    expect read_file_bytes("game") == read_file_bytes("unasked")
+
+    later = evening("bobin bobbin")
+    expect later.contains("[Warm in meaning, nearest first: PIN. You can still earn")
+    expect later.contains("{question} \"BOBBIN... no. Oh, but that's shaken something loose.")
+  })
+}
+
 test "a chat stays spent, even if the game is killed" with scenarios {
   with_game(() => {
     expect evening("thimble /chat /quit").contains("the cat")

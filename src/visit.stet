@@ -199,6 +199,7 @@ pub fn Visit.hear(edit self, line: Str) -> List<Line> {
     :command(command) => @obey(command)
     :story(request) => storybook.pages(@passages, @secrets, request)
     :misspelling => [:speech("Oh! That's got most of its letters. Try it another way.")]
+    :slip(meant) => [:speech(voice.did_you_mean(meant))]
     :unknown_word => [:speech(voice.unknown_word(edit @phrasing))]
     :several_words => [:speech("One word at a time, love, or I'll drop the lot.")]
     :unknown_command | :nothing => [shop.reminder()]

@@ -288,6 +288,66 @@ test "she doesn't say that a guess with no tie is warm, even if the notes do" {
   expect said[2].contains("Cold: COW.")
 }
 
+fn question(choice: Str) -> Text { "\"Did you mean {choice}, love?\"" }
+
+const not_in_stock = "\"That's not a word I keep in stock, love. Try me with a plainer one.\""
+
+test "she only asks about NEEDLE, and I take her up on it by typing it" {
+  said = replies("thimble", "neadle /notes needle")
+  expect said[0] == "\"Did you mean NEEDLE, love?\""
+  expect said[1] == replies("thimble", "/notes")[0] and said[1].contains("with 1 chat to spare")
+  expect said[2] == "\"NEEDLE... no, but wait. It lived in the workbox, in among the cottons.\""
+}
+
+test "she offers the first three of the words that take the fewest slips" {
+  (typed, choice) = each(
+    ("sivler", "SILVER"),
+    ("pni", "PIN"),
+    ("Is it a GLVOE?", "GLOVE"),
+    ("néadle, perhaps", "NEEDLE"),
+    ("colur", "COLOUR"),
+    ("bobin", "BOBBIN or ROBIN"),
+    ("sleve", "SIEVE, SLAVE or SLEEVE"),
+    ("lase", "LACE, LAKE or LOSE"),
+    ("termometor", "THERMOMETER"),
+    ("calender", "CALENDAR"),
+  )
+  var visit = seeking("thimble")
+  expect visit.say(typed) == question(choice)
+}
+
+test "her question doesn't use up one of her ways to say that she lacks a word" {
+  expect replies("thimble", "neadle nedel sissors paraffin px") == [
+    question("NEEDLE"),
+    not_in_stock,
+    question("SCISSORS"),
+    "\"I can't place that one, so I couldn't say if it's near or far.\"",
+    "\"No, I don't have that word by me. What else have you got?\"",
+  ]
+}
+
+test "padding doesn't earn a short word more slips" {
+  var visit = seeking("thimble")
+  expect visit.say(each("is it a nedel", "maybe px")) == not_in_stock
+}
+
+test "she doesn't question several words, a likely command or a word with an ending" {
+  var visit = seeking("thimble")
+  for line in ["pin cushon", "nea dle"] {
+    expect visit.say(line) == "\"One word at a time, love, or I'll drop the lot.\""
+  }
+
+  expect visit.say("hint") == "{not_in_stock} {reminder}"
+  expect visit.say("is it hint").contains("HIT")
+  expect visit.say("pins") == replies("thimble", "pin")[0]
+}
+
+test "a slip of the lost word doesn't give it away" {
+  expect replies("lapel", "lpael lapl")
+    == [not_in_stock, "\"Oh! That's got most of its letters. Try it another way.\""]
+  expect replies("thimble", "tihmble") == [question("NIMBLE or TUMBLE")]
+}
+
 type Move =
   | guess(u16)
   | near_guess(u8, Channel)

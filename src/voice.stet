@@ -131,6 +131,15 @@ pub fn recognition(word: Word, edit phrasing: Phrasing) -> Text {
   "{quoted(word)}! {delight}"
 }
 
+pub fn did_you_mean(words: [Word]) -> Text {
+  require not words.is_empty()
+
+  named = words.map(word => quoted(word))
+  (others, last) = (named[..named.size - 1], named[named.size - 1])
+  choice = if others.is_empty() { copy last } else { "{others.join(", ")} or {last}" }
+  "Did you mean {choice}, love?"
+}
+
 // She can't tell how near such a word is, so none of these says that it's far.
 pub fn unknown_word(edit phrasing: Phrasing) -> Text {
   phrasing.next([
