@@ -152,6 +152,13 @@ test "every other word of hers can be guessed" {
   }
 }
 
+test "no form of any word of hers is questioned" {
+  for other in vocabulary.words {
+    questioned = other.forms().filter(form => heard(form) is not :guess(_) | :the_word)
+    expect questioned == []
+  }
+}
+
 test "in any search, a word that she names can be typed back as she wrote it" {
   lost = story.passages[each(0..story.passages.size)].lost.word
   for other in vocabulary.words {

@@ -17,3 +17,22 @@ pub fn thimble() -> LostWord {
     ties: ["needle", "pin", "hand"],
   }
 }
+
+pub const alphabet = "abcdefghijklmnopqrstuvwxyz"
+
+// The slow model of a slip, which makes every slip that can be made with those letters.
+pub fn with_a_slip(word: Str, letters: Str) -> List<Text> {
+  var slipped = List<Text>()
+  for at in 0..=word.size {
+    (before, rest) = (word[..at], word[at..])
+    for letter in letters.chars {
+      slipped.push("{before}{letter}{rest}")
+      if rest.size >= 1 { slipped.push("{before}{letter}{rest[1..]}") }
+    }
+
+    if rest.size >= 1 { slipped.push("{before}{rest[1..]}") }
+    if rest.size >= 2 { slipped.push("{before}{rest[1..2]}{rest[..1]}{rest[2..]}") }
+  }
+
+  slipped
+}

@@ -1,4 +1,4 @@
-import ./samples
+import ./samples { alphabet, with_a_slip }
 
 test "each kind of slip counts as one" {
   typed = each("neeedle", "nedle", "neadle", "needel", "eedle", "needlex", "enedle")
@@ -8,23 +8,6 @@ test "each kind of slip counts as one" {
 test "two slips can touch the same letters" {
   typed = each("nedxele", "nele", "nelde", "dneele")
   expect is_within(typed, "needle", 2) and not is_within(typed, "needle", 1)
-}
-
-// The slow model, which makes every slip that can be made with those letters.
-fn with_a_slip(word: Str, letters: Str) -> List<Text> {
-  var slipped = List<Text>()
-  for at in 0..=word.size {
-    (before, rest) = (word[..at], word[at..])
-    for letter in letters.chars {
-      slipped.push("{before}{letter}{rest}")
-      if rest.size >= 1 { slipped.push("{before}{letter}{rest[1..]}") }
-    }
-
-    if rest.size >= 1 { slipped.push("{before}{rest[1..]}") }
-    if rest.size >= 2 { slipped.push("{before}{rest[1..2]}{rest[..1]}{rest[2..]}") }
-  }
-
-  slipped
 }
 
 fn every_word(letters: Str, longest: Int) -> List<Text> {
@@ -76,8 +59,6 @@ test "the lost word neither is offered nor keeps another word out" {
   expect offered("tihmble") == "nimble tumble"
   expect offered("lase", lost: "lake") == "lace lose vase"
 }
-
-const alphabet = "abcdefghijklmnopqrstuvwxyz"
 
 // The slow model of what she offers.
 fn slowly_offered(typed: Str, lost: Str) -> Text {

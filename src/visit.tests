@@ -1,5 +1,6 @@
 import ./clues { Clue }
 import ./comparing
+import ./samples { alphabet, with_a_slip }
 import ./vocabulary { Channel }
 
 fn Visit.say(edit self, line: Str) -> Text { script.lay_out(@hear(line)).words().list().join(" ") }
@@ -352,6 +353,7 @@ type Move =
   | guess(u16)
   | near_guess(u8, Channel)
   | tied_guess(u8)
+  | slip(u16, u16)
   | line(Text)
   | chat
   | notes
@@ -367,6 +369,10 @@ fn Visit.line_for(self, move: Move) -> Text {
       near[Int(pick) % near.size].spelling
     }
     :tied_guess(pick) => lost.ties[Int(pick) % lost.ties.size]
+    :slip(pick, mistake) => {
+      slipped = with_a_slip(vocabulary.words[Int(pick) % vocabulary.words.size].spelling, alphabet)
+      slipped[Int(mistake) % slipped.size]
+    }
     :line(text) => text
     :chat => "/chat"
     :notes => "/notes"
@@ -388,6 +394,31 @@ test "whatever is typed, she doesn't say the word before the player does" (
     (sought, found_before) = (copy visit.search.lost.word.spelling, visit.words_found)
     reply = visit.say(visit.line_for(move))
     expect reply.lower_ascii().contains(sought) == (visit.words_found > found_before)
+  }
+}
+
+test "no slip in any spelling of the lost word makes her say it" {
+  start = each(0..story.passages.size)
+  lost = story.passages[start].lost.word
+  var visit = Visit(story.passages, start)
+  for spelling in [lost.spelling] + lost.other_spellings {
+    for typed in with_a_slip(spelling, alphabet).filter(typed => not lost.answers_to(typed)) {
+      expect (typed, visit.say(typed).lower_ascii().contains(lost.spelling)) == (typed, false)
+    }
+  }
+}
+
+test "without the lines that she questioned, every other reply is the same" (
+  start: Position,
+  moves: List<Move>,
+) {
+  var asked = Visit(story.passages, start), unasked = Visit(story.passages, start)
+  for move in moves.first_items(20) {
+    if asked.is_over() { return }
+    line = asked.line_for(move)
+    reply = asked.say(line)
+    if not reply.contains("Did you mean") { expect unasked.say(line) == reply }
+    expect asked == unasked
   }
 }
 

@@ -30,7 +30,12 @@ echo /notes | cat guesses - | "$PROGRAM" > out
 expect_text 'Warm in meaning, nearest first: NEEDLE'
 if grep -i thimble out; then echo 'she gave the word away'; exit 1; fi
 
-# The same for each lost word, with chats and lines that aren't guesses to draw out her set phrases.
+# Every word that she knows with its first two letters swapped, which mostly gets her question.
+sed 's/\(.\)\(.\)/\2\1/' guesses | { echo htimble; cat; } | "$PROGRAM" > out
+expect_text 'Did you mean NEEDLE, love?'
+if grep -i thimble out; then echo 'her question gave the word away'; exit 1; fi
+
+# Every guess again for each lost word, with chats and other lines to draw out her set phrases.
 search_for() {
   mkdir "$1" && cd "$1"
   {
