@@ -55,6 +55,16 @@ pub fn interpret(line: Str, target: Word) -> Heard {
 
   claim if result is :story(_) { line.trim().starts_with("/") }
 
+  // She never asks if the lost word was meant, and never questions a word that she knows.
+  claim if result is :slip(meant) {
+    not meant.is_empty() and every word in meant { word.spelling != target.spelling }
+  }
+
+  spec spoken = without_padding(words_in(line))
+  claim if result is :slip(_) {
+    spoken.size == 1 and vocabulary.find(spoken.join("")) is none and not resembles_a_command(line)
+  }
+
   if names(line, target) { return :the_word }
 
   typed = words_in(line)

@@ -12,6 +12,25 @@ table slips_allowed(letters: Size) -> Int {
 // Returns the words that she offers for one that she doesn't know. The lost word is passed over as
 // if it weren't hers, since asking about it would give it away.
 pub fn likeliest(typed: Str, known: [Word], lost: Word) -> List<Word> {
+  claim every word in result { known.has(word) and word.spelling != lost.spelling }
+  claim result.size <= 3
+  claim every at in 1..result.size { result[at - 1].spelling <= result[at].spelling }
+
+  spec allowed = if typed.size >= 7 { 2 } else if typed.size >= 3 { 1 } else { 0 }
+  claim every word in result { slips_to(typed, word) <= allowed }
+
+  // No word that's near enough is nearer than those that are offered. It's left out only for a
+  // nearer one, or for three that come before it.
+  claim every other in known {
+    if other.spelling != lost.spelling and slips_to(typed, other) <= allowed {
+      not result.is_empty() and every word in result {
+        slips_to(typed, word) < slips_to(typed, other)
+          or (slips_to(typed, word) == slips_to(typed, other)
+            and (result.has(other) or (result.size == 3 and word.spelling <= other.spelling)))
+      }
+    }
+  }
+
   for slips in 1..=slips_allowed(typed.size) {
     near = known.filter(word => is_near(typed, word, slips) and word.spelling != lost.spelling)
     if not near.is_empty() {
@@ -20,6 +39,11 @@ pub fn likeliest(typed: Str, known: [Word], lost: Word) -> List<Word> {
   }
 
   []
+}
+
+// 3 stands for any number over two.
+spec fn slips_to(typed: Str, word: Word) -> Int {
+  if is_near(typed, word, 1) { 1 } else if is_near(typed, word, 2) { 2 } else { 3 }
 }
 
 fn is_near(typed: Str, word: Word, slips: Int) -> Bool {

@@ -185,6 +185,11 @@ pub fn Visit.hear(edit self, line: Str) -> List<Line> {
     }
   }
 
+  // When she asks what was meant, that's all that she says, and nothing changes.
+  claim if heard is :slip(meant) {
+    identical(self, old self) and result == [:speech(voice.did_you_mean(meant))]
+  }
+
   // No guess can cost a chat.
   claim if not line.trim().starts_with("/") {
     @search.subject_changes <= old @search.subject_changes
