@@ -85,10 +85,9 @@ pub fn interpret(line: Str, target: Word) -> Heard {
   unknown = offered.filter(word => vocabulary.find(word) is none)
   if unknown.any(word => is_misspelling(word, target.spelling)) { return :misspelling }
   if offered.size > 1 { return :several_words }
-  if resembles_a_command(line) { return :unknown_word }
 
   meant = slips.likeliest(joined, vocabulary.words, target)
-  if meant.is_empty() { :unknown_word } else { :slip(meant) }
+  if meant.is_empty() or resembles_a_command(line) { :unknown_word } else { :slip(meant) }
 }
 
 fn command_in(line: Str, words: Str) -> Command? {
