@@ -65,6 +65,11 @@ pub fn interpret(line: Str, target: Word) -> Heard {
     spoken.size == 1 and vocabulary.find(spoken.join("")) is none and not resembles_a_command(line)
   }
 
+  // She offers the likeliest of all her words, and does so whenever there are any.
+  spec likeliest = slips.likeliest(spoken.join(""), vocabulary.words, target)
+  claim if result is :slip(meant) { meant == likeliest }
+  claim if result is :unknown_word { likeliest.is_empty() or resembles_a_command(line) }
+
   if names(line, target) { return :the_word }
 
   typed = words_in(line)
