@@ -61,3 +61,56 @@ in those passages, so the player gives up on a good guess.
   is tied, but RING and WATCH are cold, and so is THIMBLE, which is the heirloom in her story.
 - **The way back isn't quoted.** With `--save 'my game'`, she says to run it with `--save my game`,
   which is refused if it's typed as shown.
+
+## 2027-01-08, second review, of d6605f2
+The code hasn't changed since the review above, so its bugs and questions still stand.
+
+### What I tried
+- Reading her pronunciations, and the lists in src/by_ear/, for a rhyme, ending or vowel that she'd
+  be wrongly sure of. I found none. I also read the top of each ranking in sound, looked for
+  sound-alikes that are cold and for words listed twice, and chatted each word to its last letter.
+- A real terminal, with Ctrl-C, Ctrl-D, a hang-up, a stopped game, and five idle minutes. Also CRLF,
+  closed or full streams, a limit on the file's size, and bad or repeated options.
+- Eight games started at once on one new file, 100 times: just one ran each time. 200 games killed
+  at random moments: each reopened with every guess that she had answered.
+- Chains of links, linked folders, a link to nothing, and a FILE.lock that's some other file.
+- A game saved before "Did you mean...?" was added. It gave the same replies in today's program, and
+  in a scratch copy with more words.
+
+### Bugs, worst first
+Neither loses any data.
+
+**1. For HEIRLOOM, CLIMB sounds as near as HEIR, and PLUM nearer than HAIR.** Start each row afresh,
+with `tmp/main --after cataract`.
+
+| Typed            | She says                                                    |
+|-|-|
+| heir, then climb | "In sound, there's little to choose between CLIMB and HEIR." |
+| air, then lamb   | "In sound, there's little to choose between LAMB and AIR."   |
+| hair, then plum  | "PLUM is nearer in sound than HAIR."                         |
+
+The first word should be the nearer each time. SPEC.md says that her comparisons reflect real
+closeness in sound, and README.md that it favours rhythm and vowels. HEIR and AIR are the whole of
+the stressed syllable, and HAIR rhymes with it. CLIMB, LAMB and PLUM have neither its rhythm nor
+either of its vowels. The notes mislead in the same way: PLUM is warm in sound, and HAIR is cold.
+
+**2. She takes two spellings of JEWELLERY for two words.** In a new game, "jewelery" gets "Did you
+mean JEWELLERY or JEWELRY, love?" The ticket says that a word with several spellings is offered once,
+in the spelling that she always says, as COLOUR is. And "jewelry" after "jewellery" is a new guess,
+where "color" after "colour" gets "We've had COLOUR, love." Seeking HEIRLOOM, she even says "there's
+little to choose between JEWELRY and JEWELLERY", and the notes list both.
+
+### For the owner to decide
+- **Adding a passage as README.md says can make finished games unreadable.** It says to add passages
+  at the end, for the sake of saved games. I added a sixteenth in a scratch copy, and opened games
+  that today's program had finished. One whose last word was found at the first guess went on to
+  word 16. One that had "bloom" before "heirloom" was refused with "it isn't a whole, undamaged saved
+  game", as were the other two that I tried. The program as it's committed doesn't do this, but it
+  needs mending before the story grows.
+- **A word with a long run of the lost word's letters can be cold in sound.** For CATARACT, "CORDUROY
+  is nearer in sound than CATARRH". For BAROMETER, LOBSTER beats BAROGRAPH, and for CHANDELIER, SHOVEL
+  beats CANDELABRA. The winners do share a rhythm, vowel or first sound, so this may be as meant.
+- **A hard link lets a second game in.** After `ln game other`, both run at once, despite rule 16.
+  The first save parts them without a word, so neither is overwritten, but one name is left behind.
+- **A stray key inside a word gets "One word at a time".** "need;e" and "need1e" aren't offered
+  NEEDLE. Nor does "air loom" get "most of its letters" for HEIRLOOM, though "airloom" does.
