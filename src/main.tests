@@ -3,8 +3,8 @@ import file_details
 import sim
 import tasks
 import server/scenarios {
-  HostProcess, becomes_true, count_files_containing, main_host, read_file_bytes, run_command,
-  set_disk_fault, start_command, write_file,
+  HostProcess, becomes_true, count_files_containing, main_host, read_file_bytes, remove_file,
+  run_command, set_disk_fault, start_command, write_file,
 }
 
 fn with_game(scene: fn()) { scenarios.run(main, autostart: false, scene) }
@@ -310,5 +310,82 @@ test "after a kill, a power cut or a failing disk, the file has all that I've se
     }
 
     expect evening("").ends_with(goodbye)
+  })
+}
+
+// Starts a game on that file, and leaves it waiting for its first line.
+fn waiting_game(file: Str) -> HostProcess {
+  game = start_command("--save {file}")
+  expect comes_to_say(game, "It was to stop you getting hurt.")
+  game
+}
+
+fn place_in(file: Str) -> Text {
+  (_, some(heading)) = evening("", "--save {file}").cut_text("(word ") else panic("a heading")
+  heading.cut(' ').0
+}
+
+const replaced = "tongue: game: something else has changed it, so the game can't be saved there\n"
+
+test "a game keeps to its own file when its link is pointed at another" with scenarios {
+  // With nothing found, Ann's game has the same bytes as Bob's.
+  (found, place) = each(("thimble barometer parachute", "4"), ("", "1"))
+  (typed, bobs_place) = each(("/quit", "1"), ("thimble\n/quit", "2"))
+  with_game(() => {
+    _ = evening(found, "--save ann")
+    _ = evening("", "--save bob")
+    anns = read_file_bytes("ann")
+    main_host().run_function(() => file_details.make_symlink("bob", "current"))
+    game = waiting_game("current")
+
+    main_host().run_function(() => {
+      io.remove("current")
+      file_details.make_symlink("ann", "current")
+    })
+
+    game.type_text("{typed}\n")
+    expect game.wait_for_exit(1s) == 0
+    expect read_file_bytes("ann") == anns
+    expect (place_in("ann"), place_in("bob")) == (place, bobs_place)
+  })
+}
+
+test "she stops, and doesn't write over what was put in her file's place" with scenarios {
+  other = each("list", "further")
+  with_game(() => {
+    write_file("list", "eggs, milk")
+    _ = evening("thimble barometer parachute", "--save further")
+    contents = read_file_bytes(other) else panic("it was written")
+    game = waiting_game("game")
+    seen = game.stdout()
+
+    main_host().run_function(() => io.rename("./{other}", "game"))
+    game.type_text("needle\n")
+    expect game.wait_for_exit(1s) == 1
+    expect (game.stdout(), game.stderr()) == (seen, replaced)
+    expect read_file_bytes("game") == contents
+  })
+}
+
+test "a file that's only deleted is written again" with scenarios {
+  with_game(() => {
+    game = waiting_game("game")
+    remove_file("game")
+    game.type_text("thimble\n/quit\n")
+    expect game.wait_for_exit(1s) == 0
+    expect place_in("game") == "2"
+  })
+}
+
+test "a second game that gets in once the lock is deleted keeps its progress" with scenarios {
+  with_game(() => {
+    first = waiting_game("game")
+    remove_file("game.lock")
+    _ = evening("thimble barometer /quit")
+
+    first.type_text("needle\n")
+    expect first.wait_for_exit(1s) == 1
+    expect first.stderr() == replaced
+    expect place_in("game") == "3"
   })
 }
