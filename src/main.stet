@@ -1,5 +1,6 @@
 // Plays the game on standard input and output, a line at a time.
 import cli
+import file_changes
 import io
 import ./save_file { SaveFile }
 import ./script { Line }
@@ -15,8 +16,11 @@ data Options {
 
 Options is cli.Cli { after as "--after WORD", save as "--save FILE" }
 
-// A file is only ever locked, or saved whole.
-claim never uses files except [files.read, io.lock, io.save, io.save_new]
+// A file is only ever locked, or saved whole. A save takes a free name, or else looks at what it's
+// about to replace.
+claim never uses files except [
+  files.read, io.lock, io.save_new, file_changes.Snapshot.replace_if_unchanged,
+]
 
 fn begin(after: Text?) -> Visit {
   if after is some(last_word) {

@@ -389,3 +389,58 @@ test "a second game that gets in once the lock is deleted keeps its progress" wi
     expect place_in("game") == "3"
   })
 }
+
+// What else can happen to the file between two of my lines.
+type Meddling =
+  | delete
+  | delete_the_lock
+  | write(List<u8>)
+  | cut_short(u8)
+  | add(u8)
+  | change(u8)
+  | put_back(u8)  // one of the games that she has saved, which may be the latest
+
+fn meddle(meddling: Meddling, saves: [List<u8>]) {
+  var latest = copy saves[saves.size - 1]
+  match meddling {
+    :delete => remove_file("game")
+    :delete_the_lock => remove_file("game.lock")
+    :write(contents) => write_file("game", contents)
+    :cut_short(at) => write_file("game", latest[..Int(at) % latest.size])
+    :add(byte) => write_file("game", concat([latest, [byte]]))
+    :change(at) => {
+      latest[Int(at) % latest.size] ^= 1
+      write_file("game", latest)
+    }
+    :put_back(pick) => write_file("game", saves[Int(pick) % saves.size])
+  }
+}
+
+test "she goes on just while the file is missing, or holds what she last read or saved" (
+  is_begun: Bool,
+  meddlings: [Meddling?; 3],
+) with scenarios {
+  with_game(() => {
+    if is_begun { _ = evening("hat") }
+    game = waiting_game("game")
+    var saves: List<List<u8>> = [read_file_bytes("game") else panic("it was saved")]
+    for at, guess in ["PIN", "COW", "GLOVE"] {
+      if meddlings[at] is some(meddling) { meddle(meddling, saves) }
+      (there, seen) = (read_file_bytes("game"), game.stdout())
+      game.type_text("{guess}\n")
+      if there is not none and there != saves.last() {
+        expect game.wait_for_exit(1s) == 1
+        expect (game.stdout(), game.stderr()) == (seen, replaced)
+        expect read_file_bytes("game") == there
+        return
+      }
+
+      expect comes_to_say(game, "{guess}...")
+      saves.push(read_file_bytes("game") else panic("it was saved"))
+    }
+
+    game.type_text("/quit\n")
+    expect game.wait_for_exit(1s) == 0
+    expect evening("pin cow glove").count("We've had") == 3
+  })
+}
