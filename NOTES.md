@@ -28,13 +28,15 @@
 15. /story never tells me a passage that I haven't reached, a secret that I haven't earned, or the
     word that I'm seeking. It isn't a chat, and changes nothing.
 16. Whatever is refused or goes wrong, the save file is left as it was, or holds a whole game with
-    all that I've seen. Only one running game uses it at a time.
+    all that I've seen. Only one running game uses it at a time, or else the first to find it
+    changed stops.
 17. Looking inside the save file doesn't show me the word that I'm seeking, or a clue or secret that
     I haven't been told.
 18. A saved game still opens after words are added to her vocabulary.
 19. "Did you mean...?" costs me nothing and changes nothing: every later reply, my notes included, is
     what it would have been had I not typed that line.
 20. A word that she knows is always taken as I typed it, and never questioned.
+21. She never writes over a file that holds anything but the game that she last read or saved there.
 
 ## Other rules
 - She recognizes the word anywhere in a line, in any case, split up, with an ending, or in a listed
@@ -86,4 +88,5 @@
 - A file that's refused, or a save that fails, ends the game with status 1. Only a plain file, or a
   link to one, can hold a game.
 - The game's own file is an empty FILE.lock, which stays there afterward. If FILE is a link, it's
-  beside the file that the link leads to.
+  beside the file that the link led to when the game began. She keeps to that file, even if the link
+  is then deleted or replaced, though she still names FILE when I leave.

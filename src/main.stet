@@ -19,7 +19,10 @@ Options is cli.Cli { after as "--after WORD", save as "--save FILE" }
 // A file is only ever locked, or saved whole. A save takes a free name, or else looks at what it's
 // about to replace.
 claim never uses files except [
-  files.read, io.lock, io.save_new, file_changes.Snapshot.replace_if_unchanged,
+  files.read,
+  io.lock,
+  io.save_new,
+  file_changes.Snapshot.replace_if_unchanged,
 ]
 
 fn begin(after: Text?) -> Visit {
@@ -30,22 +33,23 @@ fn begin(after: Text?) -> Visit {
   }
 }
 
-fn play(take visit: Visit, opening: [Line], file: read SaveFile?) {
+fn play(take visit: Visit, opening: [Line], take file: SaveFile?) {
   io.write_stdout(script.lay_out(opening))
   var input = io.stdin()
-  while not visit.is_over() { answer(edit visit, input.read_line(), file) }
+  while not visit.is_over() { answer(edit visit, input.read_line(), edit file) }
 }
 
 // There's no line at the end of the input.
-fn answer(edit visit: Visit, line: [u8]?, file: read SaveFile?) {
+fn answer(edit visit: Visit, line: [u8]?, edit file: SaveFile?) {
   // No reply is printed until the game that it leads to has been saved.
-  claim before io.write_stdout(_) { file is none or SaveFile.keep returned _ }
-  claim if succeeds and file is not none {
+  claim before io.write_stdout(_) { old file is none or SaveFile.keep returned _ }
+  claim (file is none) == (old file is none)
+  claim if succeeds and old file is not none {
     any SaveFile.keep(_, kept) returned _ { identical(kept, visit) }
   }
 
   reply = if line is some(typed) { visit.hear(typed.utf8_lossy()) } else { visit.leave() }
-  if file is some(save) { save.keep(visit) }
+  if edit file is some(save) { save.keep(visit) }
   io.write_stdout(script.lay_out(reply))
 }
 
@@ -55,7 +59,7 @@ fn play_unsaved(after: Text?) {
 }
 
 fn play_saved(named: cli.File, after: Text?) {
-  file = save_file.open(named.path())
+  var file = save_file.open(named.path())
   found = file.read(story.passages)
   is_return = found is not none
   if is_return and after is not none { fail file.error(:already_begun) }

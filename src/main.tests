@@ -390,6 +390,26 @@ test "a second game that gets in once the lock is deleted keeps its progress" wi
   })
 }
 
+test "of two games on one file that answer at once, one stops and the other is kept"
+    with scenarios {
+  guesses = ["PIN", "COW"]
+  with_game(() => {
+    first = waiting_game("game")
+    remove_file("game.lock")
+    games = [first, waiting_game("game")]
+    statuses = simulate(only: [], () => {
+      tasks.map_index(2, at => {
+        games[at].type_text("{guesses[at]}\n/quit\n")
+        games[at].wait_for_exit(1m) else panic("it quits or stops")
+      })
+    })
+
+    expect statuses.sorted() == [0, 1]
+    notes = evening("").cut_text("word 1 of").1 else panic("a heading")
+    for at, guess in guesses { expect notes.contains(guess) == (statuses[at] == 0) }
+  })
+}
+
 // What else can happen to the file between two of my lines.
 type Meddling =
   | delete

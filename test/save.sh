@@ -38,6 +38,29 @@ echo pin | "$PROGRAM" --save link > out
 has_text out "We've had PIN" && [ -L link ] || fail "the link didn't lead to the game"
 "$PROGRAM" --save 'games/my  game' < /dev/null | grep -qF ' games/my  game]' || fail 'wrong name'
 
+# Whatever takes a running game's place stops it, and is neither waited on nor touched.
+expect_left_alone() {
+  rm -rf taken out
+  "$PROGRAM" --save taken < typing > out 2> err &
+  running=$!
+  exec 3> typing
+  for _ in $(seq 200); do has_text out 'getting hurt' && break; sleep 0.1; done
+  eval "$1"
+  before=$(ls -lid --full-time taken)
+  echo needle >&3
+  exec 3>&-
+  status=0
+  wait "$running" || status=$?
+  [ "$status" -eq 1 ] && has_text err "taken: $2" && ! has_text out NEEDLE &&
+    [ "$(ls -lid --full-time taken)" = "$before" ] || fail "after $1, got $status: $(cat err)"
+}
+
+expect_left_alone "cp 'games/my  game' taken" 'something else has changed it'
+expect_left_alone 'truncate -s 100G taken' 'something else has changed it'
+expect_left_alone 'ln -sf nowhere taken' 'something else has changed it'
+expect_left_alone 'rm taken; mkfifo taken' "it's a pipe"
+expect_left_alone 'rm taken; mkdir taken' "it's a folder"
+
 # After every other word that she knows, coming back still changes nothing.
 cat "$project"/src/words/*.txt | grep '^[a-z]' | sed 's,[ /].*,,' | grep -vx thimble > guesses
 printf '%s\n' /notes pin /chat /chat /story > later
