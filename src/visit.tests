@@ -343,10 +343,33 @@ test "she doesn't question several words, a likely command or a word with an end
   expect visit.say("pins") == replies("thimble", "pin")[0]
 }
 
-test "a slip of the lost word doesn't give it away" {
-  expect replies("lapel", "lpael lapl")
-    == [not_in_stock, "\"Oh! That's got most of its letters. Try it another way.\""]
-  expect replies("thimble", "tihmble") == [question("NIMBLE or TUMBLE")]
+const most_of_its_letters = "\"Oh! That's got most of its letters. Try it another way.\""
+
+test "a slip of the lost word has most of its letters, and changes nothing" {
+  (sought, typed) = each(
+    ("thimble", "thmible"),
+    ("thimble", "tihmble"),
+    ("mannequin", "manakin"),
+    ("lapel", "lapl"),
+    ("lapel", "laple"),
+    ("lapel", "lpael"),
+    ("gondola", "gnodola"),
+    ("gondola", "gandala"),
+    ("heirloom", "airloom"),
+    ("heirloom", "air loom"),
+    ("heirloom", "is it a hair loom?"),
+  )
+  var visit = seeking(sought)
+  expect visit.say(typed) == most_of_its_letters
+  expect visit == seeking(sought)
+}
+
+test "a word of hers is still a guess, however like the lost one it's spelt" {
+  var lapel = seeking("lapel"), thimble = seeking("thimble"), heirloom = seeking("heirloom")
+  expect lapel.say("ladle").starts_with("\"LADLE.")
+  expect thimble.say("a nimble").starts_with("\"NIMBLE.")
+  expect heirloom.say("her loom").starts_with("\"LOOM.")
+  expect heirloom.say("old ring") == "\"One word at a time, love, or I'll drop the lot.\""
 }
 
 type Move =
