@@ -70,6 +70,15 @@ pub fn interpret(line: Str, target: Word) -> Heard {
   claim if result is :slip(meant) { meant == likeliest }
   claim if result is :unknown_word { likeliest.is_empty() or resembles_a_command(line) }
 
+  // A slip of the lost word, whole or in pieces, is never turned away or sent to another word.
+  claim if result is :slip(_) | :unknown_word | :several_words {
+    not slips.could_be(spoken.join(""), target) and every word in spoken {
+      vocabulary.find(word) is not none or not slips.could_be(word, target)
+    }
+  }
+
+  claim if result is :misspelling { vocabulary.find(spoken.join("")) is none }
+
   if names(line, target) { return :the_word }
 
   typed = words_in(line)

@@ -1,4 +1,4 @@
-import ./samples { word }
+import ./samples { alphabet, with_a_slip, word }
 import ./story
 import ./voice
 
@@ -117,6 +117,40 @@ test "no word of hers is a misspelling of a lost one, alone or after another wor
     })
 
     expect mistaken == []
+  }
+}
+
+// Unless it's the lost word after all, or another of hers, she hears it as a misspelling.
+fn expect_a_misspelling(typed: Str, lost: Word) {
+  if vocabulary.find(typed) is not none { return }
+
+  var lines: List<Text> = [typed, "is it a {typed}?", "silver {typed}"]
+  for at in 1..typed.size {
+    (first, second) = (typed[..at], typed[at..])
+    if not is_padding(first) and not is_padding(second) { lines.push("{first} {second}") }
+  }
+
+  expect lines.filter(line => interpret(line, lost) is not :misspelling | :the_word) == []
+}
+
+test "one slip in any spelling of a lost word is a misspelling, however it's split" {
+  lost = story.passages[each(0..story.passages.size)].lost.word
+  for spelling in [lost.spelling] + lost.other_spellings {
+    for typed in with_a_slip(spelling, "aelx") { expect_a_misspelling(typed, lost) }
+  }
+}
+
+test "so are two slips, if they leave seven letters or more" (mistakes: [u16; 2]) {
+  for lost in story.passages.map(passage => passage.lost.word) {
+    for spelling in [lost.spelling] + lost.other_spellings {
+      var typed = copy spelling
+      for mistake in mistakes {
+        choices = with_a_slip(typed, alphabet)
+        typed = choices[Int(mistake) % choices.size]
+      }
+
+      if typed.size >= 7 { expect_a_misspelling(typed, lost) }
+    }
   }
 }
 

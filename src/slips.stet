@@ -41,6 +41,9 @@ pub fn likeliest(typed: Str, known: [Word], lost: Word) -> List<Word> {
   []
 }
 
+// Whether it's within the slips that she allows of any of the word's spellings.
+pub fn could_be(typed: Str, word: Word) -> Bool { is_near(typed, word, slips_allowed(typed.size)) }
+
 // 3 stands for any number over two.
 spec fn slips_to(typed: Str, word: Word) -> Int {
   if is_near(typed, word, 1) { 1 } else if is_near(typed, word, 2) { 2 } else { 3 }

@@ -190,6 +190,8 @@ pub fn Visit.hear(edit self, line: Str) -> List<Line> {
     identical(self, old self) and result == [:speech(voice.did_you_mean(meant))]
   }
 
+  claim if heard is :misspelling { identical(self, old self) }
+
   // No guess can cost a chat.
   claim if not line.trim().starts_with("/") {
     @search.subject_changes <= old @search.subject_changes
