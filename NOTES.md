@@ -1,10 +1,9 @@
 # Notes
 
 ## Open questions
-- What should she say to a slip of the word that I'm seeking? "Did you mean LAPEL, love?" would give
-  it away (rule 6), so she passes over that word as if it weren't hers. Most such slips already get
-  "That's got most of its letters", but not all: "lpael" is still a word that she doesn't know, and
-  "tihmble" is offered NIMBLE or TUMBLE. Should these get "most of its letters" too?
+- Should "is it a" and the like count when several words are run together? She drops them first, as
+  she does everywhere else. So "a prentis" isn't heard as a slip of APPRENTICE, though "aprentis" is,
+  and "her loom" is the guess LOOM. Counting them would make "a nimble" a slip of THIMBLE.
 
 ## Rules that must always hold
 1. The word I'm looking for doesn't change until I've found it.
@@ -37,13 +36,18 @@
     what it would have been had I not typed that line.
 20. A word that she knows is always taken as I typed it, and never questioned.
 21. She never writes over a file that holds anything but the game that she last read or saved there.
+22. A near miss in spelling the word that I'm seeking never sends me to another word, and never gives
+    the word away.
 
 ## Other rules
 - She recognizes the word anywhere in a line, in any case, split up, with an ending, or in a listed
-  misspelling. She says so if a word that she doesn't know is within one letter in four of it, or
-  starts with two thirds of it.
+  misspelling.
 - Otherwise a line is one guess. "Is it a" and the like are ignored before and after it. Several
   words are refused, unless they join into one of hers, as "pin cushion" does.
+- "That's got most of its letters" comes before that refusal, and before "Did you mean...?". It goes
+  to any word on the line that she doesn't know, or to all the words run together, if that's within
+  the allowed slips of a listed spelling of the lost word, is within one letter in four of it, or
+  starts with two thirds of it.
 - A plural, or a word with ED or ING, is taken as the plain word, which is what she repeats and
   compares. That goes by spelling alone, so "pasted" is PAST. A synonym is a word of its own.
 - Slips are made one after another, so two can touch the same letters: "nedxele" is two from NEEDLE.

@@ -97,7 +97,10 @@ pub fn interpret(line: Str, target: Word) -> Heard {
   }
 
   unknown = offered.filter(word => vocabulary.find(word) is none)
-  if unknown.any(word => is_misspelling(word, target.spelling)) { return :misspelling }
+  if is_misspelling(joined, target) or unknown.any(word => is_misspelling(word, target)) {
+    return :misspelling
+  }
+
   if offered.size > 1 { return :several_words }
 
   meant = slips.likeliest(joined, vocabulary.words, target)
@@ -148,8 +151,12 @@ fn without_padding(words: [Text]) -> [Text] {
 
 fn is_padding(word: Str) -> Bool { padding.words().has(word) }
 
-// Allows one wrong letter for every four in the word, or anything after two thirds of it.
-fn is_misspelling(typed: Str, spelling: Str) -> Bool {
+// Allows the slips that she would in any other word, one wrong letter for every four in this one,
+// or anything after two thirds of it.
+fn is_misspelling(typed: Str, target: Word) -> Bool {
+  if slips.could_be(typed, target) { return true }
+
+  spelling = target.spelling
   if 3 * typed.common_prefix(spelling).size >= 2 * spelling.size { return true }
 
   allowed = spelling.size / 4
