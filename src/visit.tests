@@ -131,6 +131,18 @@ test "FIDDLE is judged by its own sound, and not by VIOLIN's" {
   expect said[2].contains("Warm in sound, nearest first: FIDDLE.")
 }
 
+test "for HEIRLOOM, PLUM and LAMB are cold in sound, and she doesn't put them before HAIR" {
+  said = replies("heirloom", "hair plum lamb /notes")
+  expect not said.any(reply => reply.contains("in sound") or reply.contains("In sound"))
+  expect said[3].contains("Cold: HAIR, PLUM, LAMB.")
+}
+
+test "for HEIRLOOM, HEIR is nearer in sound than CLIMB" {
+  said = replies("heirloom", "climb heir /notes")
+  expect said[1].contains("HEIR is nearer in sound than CLIMB.")
+  expect said[2].contains("Warm in sound, nearest first: HEIR.")
+}
+
 test "the notes don't call a guess cold after it earned a clue" {
   said = replies("lapel", "crease /notes")
   expect said[0].contains("It's where the cloth turns back on itself.")
