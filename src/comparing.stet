@@ -35,8 +35,13 @@ fn closeness_in_meaning(lost: LostWord, guess: Word) -> Int {
   }
 }
 
+fn sounds_nothing_like(lost: LostWord, guess: Word) -> Bool {
+  lost.word.sound.is_nothing_like(guess.sound)
+}
+
 pub fn is_warm(lost: LostWord, guess: Word, channel: Channel) -> Bool {
   claim if channel == :meaning and lost.ties.has(guess.spelling) { result }
+  claim if channel == :sound and sounds_nothing_like(lost, guess) { not result }
 
   closeness(lost, guess, channel) >= least_warm(channel)
 }
@@ -84,6 +89,15 @@ pub fn compare(lost: LostWord, guess: Word, rival: Word, channel: Channel) -> Co
   // A word with a particular tie beats any without one, whichever came first.
   claim if channel == :meaning and lost.ties.has(guess.spelling) != lost.ties.has(rival.spelling) {
     result.verdict == if lost.ties.has(guess.spelling) { :nearer } else { :farther }
+  }
+
+  // So does a word that's warm in sound, against one that sounds nothing like the lost word.
+  claim if channel == :sound and is_warm(lost, guess, :sound) and sounds_nothing_like(lost, rival) {
+    result.verdict == :nearer
+  }
+
+  claim if channel == :sound and is_warm(lost, rival, :sound) and sounds_nothing_like(lost, guess) {
+    result.verdict == :farther
   }
 
   lead = closeness(lost, guess, channel) - closeness(lost, rival, channel)

@@ -115,6 +115,13 @@ pub fn Sound.echoes(self, other: Sound, echo: Echo) -> Bool {
   }
 }
 
+// Whether the other has none of its vowels, nor its rhythm, nor its first sound.
+pub fn Sound.is_nothing_like(self, other: Sound) -> Bool {
+  not @phonemes.any(phoneme => phoneme.is_vowel() and other.phonemes.has(phoneme))
+    and @rhythm() != other.rhythm()
+    and not @echoes(other, :opening)
+}
+
 // The last vowel and whatever follows it.
 fn Sound.ending(self) -> [Phoneme] {
   last_vowel = @phonemes.find_last_where(phoneme => phoneme.is_vowel())

@@ -27,6 +27,12 @@ test "echoes are the ones that an ear would hear" {
   expect echoes_between("BU-tun", "TUR-bin") == []
 }
 
+test "any one vowel, the rhythm or the first sound is a likeness, but other consonants aren't" {
+  metronome = parse("ME-tru-nohm")
+  expect metronome.is_nothing_like(parse(each("tram", "NAY-vee", "tam-boo-REEN")))
+  expect not metronome.is_nothing_like(parse(each("bed", "goht", "PAN-du", "HIS-ti-ree", "mat")))
+}
+
 test "words fall away from thimble in the order that an ear would put them" {
   thimble = parse("THIM-bul")
   words = ["THIM-bul", "NIM-bul", "TUM-bul", "NEE-dul", "BAS-kit", "kow"]
