@@ -66,9 +66,9 @@
   A clue that the guess earned, such as "It rhymes with CYMBAL", still comes back if it was held
   back. A passage that opens with her wrong word always does.
 - She compares a guess with the best earlier one, in each way in which it's at least warm. Two that
-  are within 5 points in 100 count as level, unless a tie or warmth in meaning sets them apart. So
-  in sound, two that are just either side of the warm line can be level, as HILL and ILL are for
-  THIMBLE.
+  are within 5 points in 100 count as level, unless a tie, warmth in meaning or sounding nothing
+  like the lost word sets them apart. So in sound, two others that are just either side of the warm
+  line can be level, as HILL and ILL are for THIMBLE.
 - She never compares a word that she doesn't know, since she'd be making the answer up.
 - Her accent is northern English with every written R sounded, but with a long A in GLASS and BATH.
   Words have their British stress, so CAROUSEL rhymes with LAPEL. The lost words have the same

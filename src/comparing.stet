@@ -14,11 +14,14 @@ table least_warm(channel: Channel) -> Int {
   :sound   => 28
 }
 
+// The most that a guess can score, and never be level with a warm one.
+fn plainly_cold(channel: Channel) -> Int { least_warm(channel) - smallest_difference }
+
 // How near a guess is to the lost word. Her comparisons and the notes both go by this.
 pub fn closeness(lost: LostWord, guess: Word, channel: Channel) -> Int {
   match channel {
     :meaning => closeness_in_meaning(lost, guess)
-    :sound => lost.word.closeness(guess, :sound)
+    :sound => closeness_in_sound(lost, guess)
   }
 }
 
@@ -31,8 +34,14 @@ fn closeness_in_meaning(lost: LostWord, guess: Word) -> Int {
   if can_jog_her or in_common >= least_warm(:meaning) {
     max(in_common, least_warm(:meaning))
   } else {
-    min(in_common, least_warm(:meaning) - smallest_difference)
+    min(in_common, plainly_cold(:meaning))
   }
+}
+
+// Consonants alone can earn a short word enough to be warm, as the L and M of PLUM do for HEIRLOOM.
+fn closeness_in_sound(lost: LostWord, guess: Word) -> Int {
+  in_common = lost.word.closeness(guess, :sound)
+  if sounds_nothing_like(lost, guess) { min(in_common, plainly_cold(:sound)) } else { in_common }
 }
 
 fn sounds_nothing_like(lost: LostWord, guess: Word) -> Bool {
@@ -51,7 +60,12 @@ pub fn is_warm(lost: LostWord, guess: Word, channel: Channel) -> Bool {
 pub fn is_confusable(lost: LostWord, guess: Word, channel: Channel) -> Bool {
   claim if result { is_warm(lost, guess, channel) }
 
-  lost.word.closeness(guess, channel) >= 45
+  in_common = match channel {
+    :meaning => lost.word.closeness(guess, :meaning)
+    :sound => closeness_in_sound(lost, guess)
+  }
+
+  in_common >= 45
 }
 
 // How a guess stands to its rival.
