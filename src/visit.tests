@@ -124,6 +124,18 @@ test "she knows TAPPED as well as she knows TAP" {
   expect replies("barometer", "tapped") == replies("barometer", "tap")
 }
 
+test "a word whose ending changes its spelling is the same guess as the plain word" {
+  expect replies("thimble", "knives shelves scarves tying geese lives /notes")
+    == replies("thimble", "knife shelf scarf tie goose live /notes")
+
+  (sought, typed, plain, clue) = each(
+    ("thimble", "knives", "KNIFE", "Hers was silver, and dimpled all over."),
+    ("ventriloquist", "mimicking", "MIMIC", "He was fourth on the bill, after the sea lions."),
+    ("chrysanthemum", "dying", "DIE", "In France they take them to graves."),
+  )
+  expect replies(sought, typed) == ["\"{plain}... no, but wait. {clue}\""]
+}
+
 test "FIDDLE is judged by its own sound, and not by VIOLIN's" {
   said = replies("thimble", "fiddle violin /notes")
   expect said[0].contains("It ends on the same sound as FIDDLE")
