@@ -56,6 +56,31 @@ test "a word drops a silent E before ING, and changes a last Y before ES and ED"
   }
 }
 
+// Each line has one of her words, and then correct forms of it. They were written by hand.
+const correct_forms: Str = embed "correct_forms.txt"
+
+test "each correct plural, ED or ING form is taken as the plain word" {
+  var misheard = List<Text>()
+  for line in correct_forms.lines() {
+    forms = line.words().list()
+    for form in forms.filter(form => found(form) != forms[0]) { misheard.push(form) }
+  }
+
+  expect misheard.join(" ") == ""
+}
+
+// After these, English often needs more than a plain S, ED or ING.
+const awkward_endings = "f fe man ie ee c us is um ix eau ial uel uin oose ouse ooth oot"
+
+test "the forms of every word that ends awkwardly have been written out" {
+  checked = correct_forms.lines().map(line => line.cut(' ').0)
+  unchecked = words.map(word => word.spelling).filter(spelling => {
+    awkward_endings.words().any(ending => spelling.ends_with(ending)) and not checked.has(spelling)
+  })
+
+  expect unchecked.join(" ") == ""
+}
+
 test "a heading gives its senses to the words below it" {
   [pin, bee] = parse("[tool sewing]\npin pin sharp\n\n[insect]\nbee bee\n") else panic("two words")
   expect pin.meaning == meaning.of(["tool", "sewing", "sharp"])
