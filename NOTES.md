@@ -49,11 +49,13 @@
   the allowed slips of a listed spelling of the lost word, is within one letter in four of it, or
   starts with two thirds of it.
 - A plural, or a word with ED or ING, is taken as the plain word, which is what she repeats and
-  compares. That goes by spelling alone, so "pasted" is PAST. A synonym is a word of its own.
+  compares. That goes by spelling alone, so "pasted" is PAST. A form that could be of two words is
+  always the same one, so "lives" is LIVE and never LIFE. A synonym is a word of its own.
 - Slips are made one after another, so two can touch the same letters: "nedxele" is two from NEEDLE.
   The letters that she counts are those of the word alone, without "is it a" and the like.
 - She may ask if I meant a word that I've already guessed, or one that she loses in another passage.
-  An irregular plural counts as a spelling, so "teath" is offered TOOTH.
+  An irregular plural counts as a spelling, so "teath" is offered TOOTH. Apart from "leaves", "men"
+  and "women", one in VES or MEN counts as an ending instead.
 - A guess releases one clue at most. Repeating one changes nothing, even after a chat.
 - Two words end on the same sound if they agree from the last vowel on, whatever the stress. So
   PALACE and KISS both end like APPRENTICE.

@@ -10,8 +10,34 @@ pub fn added_to(word: Str) -> List<Text> {
   }
 
   if word.strip_suffix("y") is some(stem) { forms += ["{stem}ies", "{stem}ied"] }
+  if word.strip_suffix("ie") is some(stem) { forms.push("{stem}ying") }
+  if word.ends_with("ee") { forms.push("{word}d") }
+  if word.strip_suffix("man") is some(stem) { forms.push("{stem}men") }
+  if word.trim_suffix("e").strip_suffix("f") is some(stem) and not stem.ends_with("f") {
+    forms.push("{stem}ves")
+  }
+
+  if word.ends_with("c") { forms += ["{word}ked", "{word}king"] }
   for stem in stems(word) { forms += ["{stem}ed", "{stem}ing"] }
-  forms
+  forms + exceptions(word).words().map(form => "{form}")
+}
+
+// The spellings that no rule gives. A plural such as GEESE or CACTI is listed with its word
+// instead.
+table exceptions(word: Str) -> Str {
+  "bus"    => "busses bused busing"
+  "canvas" => "canvasses"
+  "dial"   => "dialled dialling"
+  "gas"    => "gasses"
+  "honey"  => "honied"
+  "money"  => "monies monied"
+  "pay"    => "paid"
+  "sequin" => "sequinned"
+  "speed"  => "sped"
+  "stye"   => "sties"
+  "taxi"   => "taxying"
+  "wool"   => "woolled"
+  else     => ""
 }
 
 // What ED and ING can be added to.

@@ -28,7 +28,8 @@ test "a short word doubles its last letter, and isn't taken for one with a silen
   for word in words.filter(word => is_short(word)) {
     doubled = "{word.spelling}{word.spelling.last_bytes(1)}"
     for ending in ["ed", "ing"] {
-      expect found("{word.spelling}{ending}") != word.spelling
+      // BUSED and BUSING are correct too.
+      expect (found("{word.spelling}{ending}") == word.spelling) == (word.spelling == "bus")
       expect word.answers_to("{doubled}{ending}")
     }
   }
@@ -120,7 +121,11 @@ test "every word has about as many syllables as its spelling suggests" {
   expect doubtful.map(word => word.spelling) == []
 }
 
-const irregular_plurals = "children feet gladioli leaves men mice teeth women"
+const irregular_plurals = """
+  abaci appendices arthritides automata brethren cacti calli celli children chrysalides corneae
+  croci delphinia feet geese gladioli irides leaves maculae men mice narcissi octopi octopodes
+  pendula retinae soprani teeth tempi torsi trousseaux vaporetti women
+  """
 
 // She goes by a line's one pronunciation, so a word that sounds different needs a line of its own.
 test "a word's other spellings are the same spoken word, or its plural" {

@@ -30,7 +30,7 @@ barograph BA-ru-grahf weather air predict writing
 seismograph SAIZ-mu-grahf land writing
 odometer oh-DO-mi-tur vehicle dial
 ticker TI-kur time rhythm sound
-abacus A-bu-kus number wood
+abacus/abaci A-bu-kus number wood
 
 [tool]
 tool tool work
@@ -219,7 +219,7 @@ skylight SKAI-lait ceiling window glass
 machine mu-SHEEN work metal
 engine EN-jin vehicle move metal
 wheel weel vehicle turn round
-pendulum PEN-dyu-lum time swing rhythm hang
+pendulum/pendula PEN-dyu-lum time swing rhythm hang
 clockwork KLOK-wurk time turn toy
 radio RAY-dee-oh sound speak home
 television TE-li-vi-zhun look show home

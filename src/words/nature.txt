@@ -19,7 +19,7 @@ azalea u-ZAY-lee-u asia spring
 hydrangea hai-DRAYN-ju round large
 geranium ju-RAY-nee-um window red
 nasturtium nu-STUR-shum food red
-delphinium del-FI-nee-um long
+delphinium/delphinia del-FI-nee-um long
 gladiolus/gladioli gla-dee-OH-lus long sharp
 begonia bi-GOH-nee-u red
 petunia pi-TYOO-nee-u hang
@@ -27,14 +27,14 @@ anemone u-NE-mu-nee spring
 hyacinth HAI-u-sinth spring sweet
 daffodil DA-fu-dil spring yellow
 tulip TYOO-lip spring red
-crocus KROH-kus spring small
+crocus/croci KROH-kus spring small
 primrose PRIM-rohz spring yellow
 snowdrop SNOH-drop spring cold white
 bluebell BLOO-bel spring
 lilac LAI-lak spring colour
 violet VAI-u-lit colour small
 pansy PAN-zee colour small
-iris AI-ris eye colour
+iris/irides AI-ris eye colour
 daisy DAY-zee round white small
 dandelion DAN-di-lai-un round yellow
 buttercup BU-tur-kup small yellow
@@ -47,7 +47,7 @@ bloom bloom spring
 zinnia ZI-nee-u round red
 gerbera JUR-bu-ru round
 amaryllis a-mu-RI-lis red large
-narcissus nar-SI-sus spring white
+narcissus/narcissi nar-SI-sus spring white
 hibiscus hi-BIS-kus asia red
 fuchsia FYOO-shu hang red
 freesia FREE-zhu sweet
@@ -79,7 +79,7 @@ moss mos soft
 ivy AI-vee wall
 holly HO-lee tree sharp red
 heather HE-dhur land flower
-cactus KAK-tus sharp
+cactus/cacti KAK-tus sharp
 seaweed SEE-weed water
 mushroom MUSH-room food autumn
 wheat weet farm food
@@ -132,7 +132,7 @@ dolphin DOL-fin water
 seal seel water
 crab krab water food
 lobster LOB-stur water food red
-octopus OK-tu-pus water leg
+octopus/octopi/octopodes OK-tu-pus water leg
 fish fish fish water food
 cod kod fish water food
 herring HE-ring fish water food small
@@ -144,7 +144,7 @@ bee bee insect fly flower
 moth moth insect fly wool
 butterfly BU-tur-flai insect fly colour
 caterpillar KA-tur-pi-lur insect young
-chrysalis KRI-su-lis insect cover young
+chrysalis/chrysalides KRI-su-lis insect cover young
 spider SPAI-dur insect silk hang
 worm wurm insect land long
 pet pet home love
@@ -180,7 +180,7 @@ gull gul fly water white
 seagull SEE-guhl fly water white
 swan swon water white
 duck duk water farm
-goose goos water farm
+goose/geese goos water farm
 chicken CHI-kin farm food
 pigeon PI-jun fly
 dove duv fly love white

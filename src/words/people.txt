@@ -55,7 +55,7 @@ parent PAIR-unt love
 daughter DAW-tur female young
 son sun male young
 sister SIS-tur female
-brother BRU-dhur male
+brother/brethren BRU-dhur male
 aunt ahnt female
 uncle UNG-kul male
 cousin KU-zun
@@ -183,7 +183,7 @@ entertainer en-tur-TAY-nur show funny
 audience AW-dee-uns look sit
 stooge stooj funny help
 compere KOM-pair speak lead
-soprano su-PRAH-noh music mouth female
+soprano/soprani su-PRAH-noh music mouth female
 mentalist MEN-tu-list pretend predict
 escapologist e-sku-PO-lu-jist pretend rope
 
@@ -195,8 +195,8 @@ hair hair head string
 brain brayn head memory
 eye ai eye look
 eyelid AI-lid eye cover
-retina RE-ti-nu eye light
-cornea KOR-nee-u eye cover
+retina/retinae RE-ti-nu eye light
+cornea/corneae KOR-nee-u eye cover
 ear eer ear sound
 nose nohz head air
 mouth mowth mouth speak
@@ -213,7 +213,7 @@ pulse puls rhythm medicine
 waist wayst waist
 stomach STU-muk waist food
 belly BE-lee waist food
-appendix u-PEN-diks waist medicine
+appendix/appendices u-PEN-diks waist medicine
 arm arm hand long
 elbow EL-boh hand fold
 wrist rist hand turn
@@ -236,7 +236,7 @@ spine spain long
 lung lung chest air
 liver LI-vur waist
 kidney KID-nee waist
-macula MA-kyu-lu eye look
+macula/maculae MA-kyu-lu eye look
 corpse korps death still
 moustache/mustache mu-STAHSH mouth male
 back bak chest
@@ -273,13 +273,13 @@ catarrh ku-TAR head cold
 asthma AS-mu chest air
 migraine MEE-grayn head
 headache HE-dayk head
-arthritis ar-THRAI-tis hand old
+arthritis/arthritides ar-THRAI-tis hand old
 rheumatism ROO-mu-ti-zum leg old
 dementia di-MEN-shu memory old
 diabetes dai-u-BEE-teez sweet
 cancer KAN-sur death
 blister BLIS-tur foot small
-callus KA-lus finger small
+callus/calli KA-lus finger small
 scar skar cut
 depression di-PRE-shun feeling bad
 stroke strohk head old

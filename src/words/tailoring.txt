@@ -54,7 +54,7 @@ model MO-dul person clothing show
 statue STA-choo art body stone still
 sculpture SKULP-chur art stone still
 bust bust art head chest still
-torso TOR-soh body chest
+torso/torsi TOR-soh body chest
 effigy E-fi-jee body pretend still
 waxwork WAKS-wurk body show pretend still
 figurine fi-gyu-REEN ornament small still
@@ -66,7 +66,7 @@ marionette ma-ree-u-NET toy theatre string wood
 robot ROH-bot machine body metal
 form form body show
 mould/mold mohld make hollow
-automaton aw-TO-mu-tun machine body move
+automaton/automata aw-TO-mu-tun machine body move
 gargoyle GAR-goyl church stone
 gnome nohm garden small still
 
@@ -98,7 +98,7 @@ apron AY-prun kitchen protect
 pyjamas/pajamas pu-JAH-muz sleep
 kimono ki-MOH-noh asia silk
 veil vayl wedding head cover white
-trousseau TROO-soh wedding keep female
+trousseau/trousseaux TROO-soh wedding keep female
 hat hat head cover
 cap kap head cover small
 bonnet BO-nit head cover female

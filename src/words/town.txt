@@ -12,7 +12,7 @@ raft rahft flat wood
 barge barj carry long flat
 narrowboat NA-roh-boht home long
 ferry FE-ree travel carry
-vaporetto va-pu-RE-toh italy travel machine
+vaporetto/vaporetti va-pu-RE-toh italy travel machine
 yacht yot blow precious
 sailboat SAYL-boht blow
 schooner SKOO-nur blow wood
@@ -202,7 +202,7 @@ choir KWAI-ur mouth church
 band band party
 rhythm RI-dhum rhythm time
 beat beet rhythm sound
-tempo TEM-poh rhythm time measure
+tempo/tempi TEM-poh rhythm time measure
 waltz wawlts rhythm turn
 dance dahns rhythm move party
 chord kord sound keyboard
@@ -216,7 +216,7 @@ organ OR-gun keyboard church blow
 accordion u-KOR-dee-un keyboard fold air
 violin vai-u-LIN string wood
 fiddle FI-dul string wood
-cello CHE-loh string wood large
+cello/celli CHE-loh string wood large
 guitar gi-TAR string wood
 mandolin man-du-LIN string italy
 banjo BAN-joh string round
