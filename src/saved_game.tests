@@ -73,3 +73,22 @@ test "a game that the first release saved still opens" {
   expect read_back.has(:note("She kept this secret to herself."))
   expect opened.hear("/chat")[0] == :action("You ask if she's had any difficult customers.")
 }
+
+// Never make this again either. It was saved with --after cataract, after "jewellery", "jewelry"
+// and "plum", when the first two were different words.
+const two_spellings = """
+  546970206f662048657220546f6e6775650a7c60ad345c6557913f66343f66343f66343f66343f66343f66343f66343f
+  66343f66343f66343f66343f66343f66343f66347e02fe9db29190d3df9d8a8bdf889e968bd1fe7a62e8dbdaebd9604c
+  e93f9f9fff9cb6959a889a93939a8d86b8959a889a938d86bb8f938a929d3ef85cff3ef85cfd893432e4
+  """
+
+test "a game that has two spellings of one word opens, with that word once" {
+  contents = codec.from_hex(two_spellings.replace("\n", "")) else panic("it's hex")
+  var opened = decode(story.passages, contents) else panic("it should open")
+  expect opened.words_found == 14 and opened.search.clues.size == 2
+  expect opened.hear("/notes")[1] == :note("""
+    Warm in meaning, nearest first: JEWELLERY.
+    Cold: PLUM.
+    You can still earn this secret, with 1 chat to spare.
+    """)
+}

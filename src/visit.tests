@@ -341,6 +341,14 @@ test "she offers the first three of the words that take the fewest slips" {
   expect visit.say(typed) == question(choice)
 }
 
+test "JEWELRY is JEWELLERY" {
+  expect replies("thimble", "jewelery") == [question("JEWELLERY")]
+  expect replies("heirloom", "jewelry jewellery") == [
+    "\"JEWELLERY... no, but wait. It needn't be worth tuppence, but you'd go back into a fire for it.\"",
+    "\"We've had JEWELLERY, love.\"",
+  ]
+}
+
 test "her question doesn't use up one of her ways to say that she lacks a word" {
   expect replies("thimble", "neadle nedel sissors paraffin px") == [
     question("NEEDLE"),
