@@ -28,6 +28,9 @@ pub type Search {
   claim every guess in @guesses { guess.spelling != @lost.word.spelling }
   claim every stuck in @distractions { @guesses.has(stuck.word) }
 
+  // Nor may the notes list a word twice.
+  claim every at, guess in @guesses { not @guesses[..at].has(guess) }
+
   claim every clue in @held_back { is_blocked(@distractions, clues.channel_of(clue)) }
   claim every channel: Channel { @distractions.count(stuck => stuck.channel == channel) <= 1 }
   claim every method { @lost == old @lost }

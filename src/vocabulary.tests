@@ -143,6 +143,25 @@ test "a word's other spellings are the same spoken word, or its plural" {
   expect strangers.join(" ") == ""
 }
 
+const homophones = """
+  air heir, chord cord, cymbal symbol, knight night, poor pour, sea see, son sun, wait weight,
+  weak week
+  """
+
+// Any others would be one word, whose spellings belong on one line.
+test "two lines have the same sound only if they're different words" {
+  var same_sound = List<Text>()
+  for word in words {
+    for other in words.filter(
+      other => word.spelling < other.spelling and other.sound == word.sound
+    ) {
+      same_sound.push("{word.spelling} {other.spelling}")
+    }
+  }
+
+  expect same_sound.sorted().join(", ") == homophones.replace("\n", " ")
+}
+
 // If the target is one that she loses, her own ranking has to agree.
 fn is_nearer(channel: Channel, target: Str, nearer: Str, farther: Str) -> Bool {
   [word, near, far] = [target, nearer, farther].map(
