@@ -31,7 +31,8 @@
     changed stops.
 17. Looking inside the save file doesn't show me the word that I'm seeking, or a clue or secret that
     I haven't been told.
-18. A saved game still opens after words are added to her vocabulary.
+18. A saved game still opens, with its place, clues and secrets, after words or spellings are added
+    to her vocabulary, or two of her words become one.
 19. "Did you mean...?" costs me nothing and changes nothing: every later reply, my notes included, is
     what it would have been had I not typed that line.
 20. A word that she knows is always taken as I typed it, and never questioned.
@@ -91,6 +92,7 @@
   alone. With it, the count is for every evening, out of all 15, even if `--after` skipped some.
 - A saved game that began with `--after` recaps the last passage that was skipped, until a word is
   found. Coming back to a game doesn't write to its file until the first reply.
+- If a saved game has two spellings of one word as guesses, they come back as one.
 - A file that's refused, or a save that fails, ends the game with status 1. Only a plain file, or a
   link to one, can hold a game.
 - The game's own file is an empty FILE.lock, which stays there afterward. If FILE is a link, it's

@@ -11,6 +11,10 @@ spec fn is_blocked(distractions: [Distraction], channel: Channel) -> Bool {
   any stuck in distractions { stuck.channel == channel }
 }
 
+spec fn has_no_repeats(words: [Word]) -> Bool {
+  every at, word in words { not words[..at].has(word) }
+}
+
 pub type Search {
   pub readonly lost: LostWord,
   pub readonly clues: List<Clue>,
@@ -29,7 +33,7 @@ pub type Search {
   claim every stuck in @distractions { @guesses.has(stuck.word) }
 
   // Nor may the notes list a word twice.
-  claim every at, guess in @guesses { not @guesses[..at].has(guess) }
+  claim has_no_repeats(@guesses)
 
   claim every clue in @held_back { is_blocked(@distractions, clues.channel_of(clue)) }
   claim every channel: Channel { @distractions.count(stuck => stuck.channel == channel) <= 1 }
@@ -294,7 +298,7 @@ pub fn restore(lost: LostWord, saved: SavedSearch) -> Search? {
 
   told = try restore_clues(lost, saved.clues)
   held_back = try restore_clues(lost, saved.held_back)
-  guesses = try restore_guesses(saved.guesses)
+  guesses = without_repeats(try restore_guesses(saved.guesses))
   distractions = try restore_distractions(saved.distractions)
 
   if guesses.any(guess => guess.spelling == lost.word.spelling)
@@ -341,6 +345,23 @@ fn restore_guesses(saved: [Text]) -> List<Word>? {
   var restored = List<Word>()
   for spelling in saved { restored.push(try vocabulary.find(spelling)) }
   restored
+}
+
+// Two guesses in a saved game may since have become spellings of one word.
+fn without_repeats(words: [Word]) -> List<Word> {
+  claim has_no_repeats(result)
+  claim every word in words { result.has(word) }
+  claim if has_no_repeats(words) { result == words }
+
+  var distinct = List<Word>()
+  for at, word in words {
+    invariant has_no_repeats(distinct)
+    invariant if has_no_repeats(words) { distinct == words[..at] }
+
+    distinct.push_unique(word)
+  }
+
+  distinct
 }
 
 fn restore_distractions(saved: [(Text, Channel)]) -> List<Distraction>? {

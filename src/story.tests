@@ -104,7 +104,7 @@ const much_the_same = """
   aeroplane airplane plane, air atmosphere, blind blindness, blur blurry, clothes clothing,
   cloud cloudy, colour colourful, comedian comic, dress frock gown, embroider embroidery, fall drop,
   father dad, fly flight, fog foggy mist misty haze hazy, gift present, grandmother granny grandma,
-  helper lackey drudge dogsbody, italy italian, jewel jewellery jewelry, man gentleman,
+  helper lackey drudge dogsbody, italy italian, jewel jewellery, man gentleman,
   marriage marry, person people, protect protection protector, raincoat anorak,
   see look sight eyesight vision, sentiment sentimental, shop store, skydive skydiving,
   statue sculpture, tailor dressmaker seamstress, timer stopwatch, tube cylinder, weathervane vane,

@@ -134,9 +134,10 @@ test "a word's other spellings are the same spoken word, or its plural" {
     for other in word.other_spellings.filter(other => not irregular_plurals.words().has(other)) {
       changes =
         edits.distance(other.bytes, word.spelling.bytes, 1, (a, b) => if a == b { 0 } else { 1 })
-      if vowel_groups(other) != vowel_groups(word.spelling) or changes > word.spelling.size / 2 {
-        strangers.push(other)
-      }
+
+      // JEWELRY only leaves out a vowel that isn't sounded.
+      is_as_long = vowel_groups(other) == vowel_groups(word.spelling) or other == "jewelry"
+      if not is_as_long or changes > word.spelling.size / 2 { strangers.push(other) }
     }
   }
 

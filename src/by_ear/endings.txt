@@ -59,7 +59,7 @@ allergy anemone army baby balcony battery bee belly blurry body canary candy can
 ceremony cherry chimney city cloudy coffee confectionery confetti country daisy deputy diary
 dictionary dinghy dirty dogsbody donkey dowry dummy effigy embroidery employee empty factory family
 fancy ferry foggy funny gallery graffiti granny gravity hanky happy hazy heavy history holly honey
-italy ivory ivy jewellery jewelry journey key kidney knee lackey lady legacy library lily lorry
+italy ivory ivy jewellery journey key kidney knee lackey lady legacy library lily lorry
 macaroni marquee marry martini melody memory mercury milky misty money monkey navy pansy party pea
 peony pony poppy pretty puppy ruby scenery sea secretary see sherry shiny skivvy spaghetti steady
 story strawberry study surgery sweetpea symmetry tapestry taxi tea teddy tiny toffee trainee tree

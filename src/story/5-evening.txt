@@ -66,7 +66,7 @@ tie found with: ancestor descendant heir grandmother granny grandma grandfather 
   dad parent child son daughter will death funeral attic
 tie part of: family inheritance legacy bequest estate birthright dowry heritage tradition generation
   history past
-tie like: keepsake memento souvenir relic antique treasure gift present jewel jewellery jewelry
+tie like: keepsake memento souvenir relic antique treasure gift present jewel jewellery
   locket old vintage precious valuable ancient
 sequel: An heirloom. I said, it is not, it's a thimble. I've the sheep's wool ready. I shall shut her
   fist round it and say, that's your living, don't swallow it. And if I've lost the word by Sunday,

@@ -205,8 +205,7 @@ ribbon RI-bun ornament fasten silk long
 
 [jewel ornament]
 jewel JOO-ul precious
-jewellery JOO-ul-ree precious
-jewelry JOO-ul-ree precious
+jewellery/jewelry JOO-ul-ree precious
 ring ring finger hand wedding metal round small
 necklace NEK-lis neck precious hang
 pendant PEN-dunt neck hang
