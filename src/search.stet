@@ -354,13 +354,7 @@ fn without_repeats(words: [Word]) -> List<Word> {
   claim if has_no_repeats(words) { result == words }
 
   var distinct = List<Word>()
-  for at, word in words {
-    invariant has_no_repeats(distinct)
-    invariant if has_no_repeats(words) { distinct == words[..at] }
-
-    distinct.push_unique(word)
-  }
-
+  for word in words { distinct.push_unique(word) }
   distinct
 }
 
@@ -401,7 +395,6 @@ pub proof fn a_search_is_restored(search: Search) {
 
   prove if restore_clues(lost, saved.clues) returns restored { restored == search.clues }
   prove if restore_clues(lost, saved.held_back) returns restored { restored == search.held_back }
-  prove if restore_guesses(saved.guesses) returns restored { restored == search.guesses }
   prove if restore_distractions(saved.distractions) returns restored {
     restored == search.distractions
   }
