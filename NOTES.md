@@ -2,8 +2,8 @@
 
 ## Open questions
 - Should "is it a" and the like count when several words are run together? She drops them first, as
-  she does everywhere else. So "a prentis" isn't heard as a slip of APPRENTICE, though "aprentis" is,
-  and "her loom" is the guess LOOM. Counting them would make "a nimble" a slip of THIMBLE.
+  she does everywhere else. So "a prentis" isn't heard as a slip of APPRENTICE, though "aprentis"
+  is, and "her loom" is the guess LOOM. Counting them would make "a nimble" a slip of THIMBLE.
 
 ## Rules that must always hold
 1. The word I'm looking for doesn't change until I've found it.
@@ -31,14 +31,14 @@
     changed stops.
 17. Looking inside the save file doesn't show me the word that I'm seeking, or a clue or secret that
     I haven't been told.
-18. A saved game still opens, with its place, clues and secrets, after words or spellings are added
-    to her vocabulary, or two of her words become one.
+18. Every game that the program has saved still opens, with its place, clues and secrets, even after
+    words are added to her vocabulary, or two of them become one.
 19. "Did you mean...?" costs me nothing and changes nothing: every later reply, my notes included, is
     what it would have been had I not typed that line.
 20. A word that she knows is always taken as I typed it, and never questioned.
 21. She never writes over a file that holds anything but the game that she last read or saved there.
-22. A near miss in spelling the word that I'm seeking never sends me to another word, and never gives
-    the word away.
+22. A near miss in spelling the word that I'm seeking never sends me to another word, and never
+    gives the word away.
 
 ## Other rules
 - She recognizes the word anywhere in a line, in any case, split up, with an ending, or in a listed
