@@ -1,10 +1,8 @@
-import ./samples { protect, sewing, thimble, word }
+import ./samples { protect, sewing, thimble, two_beats, word }
 
 fn stirred(guess: Str, channel: Channel, known: [Clue] = []) -> Clue? {
   thimble().stirred_by(word(guess), channel, known)
 }
-
-const two_beats = Clue.rhythm(Rhythm { syllables: 2, stress: 0 })
 
 test "a guess brings back what it has in common with the thing, once" {
   expect stirred("needle", :meaning) == :recollection(sewing)

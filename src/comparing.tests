@@ -1,5 +1,5 @@
 import ./clues { Recollection }
-import ./samples { thimble, word }
+import ./samples { picked, picked_word, thimble, word }
 
 fn verdicts(guess: Str, earlier: [Str]) -> List<Text> {
   with_the_best(thimble(), word(guess), earlier.map(spelling => word(spelling)))
@@ -31,13 +31,13 @@ test "the ranking leaves out cold guesses, and has the nearest first" {
 }
 
 test "she never contradicts herself" (picks: [u16; 4], tied: List<u8>, channel: Channel) {
-  chosen = picks.map(pick => vocabulary.words[Int(pick) % vocabulary.words.size])
+  chosen = picks.map(pick => picked_word(pick))
   [target, a, b, c] = chosen else panic("four words")
   lost = LostWord {
     word: target,
     wrong_word: word(if target.spelling == "cow" { "pig" } else { "cow" }),
     recollections: [Recollection { sense: target.meaning.senses[0], text: "" }],
-    ties: tied.map(at => chosen[Int(at) % 4].spelling),
+    ties: tied.map(at => picked(chosen, at).spelling),
   }
 
   a_to_b = compare(lost, a, b, channel).verdict

@@ -1,4 +1,4 @@
-import ./samples { thimble, word }
+import ./samples { picked, picked_word, thimble, word }
 import ./story
 
 fn stirred_by(guess: Str, tried: [Str] = [], channels: [Channel] = Channel.all) -> List<Text> {
@@ -25,7 +25,7 @@ test "a stirred word that's near the lost one is a lead" {
 }
 
 test "her mind only passes over a word with a particular tie for a sound-alike" (pick: u16) {
-  guess = vocabulary.words[Int(pick) % vocabulary.words.size]
+  guess = picked_word(pick)
   for passage in story.passages {
     lost = passage.lost
     for channel in Channel.all {
@@ -40,8 +40,8 @@ test "her mind only passes over a word with a particular tie for a sound-alike" 
 test "of two stirred words, she follows up the one with a particular tie" (pick: u16) {
   for passage in story.passages {
     lost = passage.lost
-    tied = word(lost.ties[Int(pick) % lost.ties.size])
-    other = vocabulary.words[Int(pick) % vocabulary.words.size]
+    tied = word(picked(lost.ties, pick))
+    other = picked_word(pick)
     if lost.is_tied_to(other) { continue }
     expect find_lead(word("cow"), lost, [other, tied])?.guess == tied
     expect find_lead(word("cow"), lost, [tied, other])?.guess == tied

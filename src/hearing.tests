@@ -1,4 +1,4 @@
-import ./samples { alphabet, with_a_slip, word }
+import ./samples { picked_word, with_a_slip, with_slips, word }
 import ./story
 import ./voice
 
@@ -76,7 +76,7 @@ test "the two parts of a word aren't that word if there's another between them" 
   cut: u8,
   between: Filler,
 ) {
-  guess = vocabulary.words[Int(pick) % vocabulary.words.size]
+  guess = picked_word(pick)
   for whole in [guess] + story.passages.map(passage => passage.lost.word) {
     at = 1 + Int(cut) % (whole.spelling.size - 1)
     (first, second) = (whole.spelling[..at], whole.spelling[at..])
@@ -143,12 +143,7 @@ test "one slip in any spelling of a lost word is a misspelling, however it's spl
 test "so are two slips, if they leave seven letters or more" (mistakes: [u16; 2]) {
   for lost in story.passages.map(passage => passage.lost.word) {
     for spelling in [lost.spelling] + lost.other_spellings {
-      var typed = copy spelling
-      for mistake in mistakes {
-        choices = with_a_slip(typed, alphabet)
-        typed = choices[Int(mistake) % choices.size]
-      }
-
+      typed = with_slips(spelling, mistakes)
       if typed.size >= 7 { expect_a_misspelling(typed, lost) }
     }
   }

@@ -1,3 +1,5 @@
+import ./samples { picked }
+
 fn closeness_of(a: Str, b: Str) -> Int { closeness(of(a.words().list()), of(b.words().list())) }
 
 test "closeness is the share of the senses that two meanings have in common" {
@@ -24,8 +26,8 @@ test "no sense is listed twice" {
 }
 
 fn pick(first: u8, others: [u8]) -> Meaning {
-  senses = weights.keys()
-  of(([first] + others).map(at => senses[Int(at) % senses.size][..]))
+  senses = ([first] + others).map(at => picked(weights.keys(), at))
+  of(senses.map(sense => sense[..]))
 }
 
 test "closeness is the same both ways, from 0 to 100" (a: (u8, List<u8>), b: (u8, List<u8>)) {

@@ -1,4 +1,4 @@
-import ./samples { thimble, word }
+import ./samples { picked_word, thimble, word }
 import ./story
 
 test "the notes have every clue, the guesses in order, and what's stuck" {
@@ -41,7 +41,7 @@ test "the notes bear out all that she has said" (picks: [u16; 12]) {
   for passage in story.passages {
     var search = Search(passage.lost, passage.offer)
     for pick in picks {
-      guess = vocabulary.words[Int(pick) % vocabulary.words.size]
+      guess = picked_word(pick)
       if guess == passage.lost.word { continue }
       reaction = search.consider(guess)
       if listed_under("Cold", search).has(guess.spelling) {

@@ -1,13 +1,10 @@
-import ./samples { protect, sewing, thimble, word }
-import ./sound { Rhythm }
+import ./samples { protect, sewing, thimble, two_beats, word }
 
 fn Search.try_word(edit self, spelling: Str) -> Effect { @consider(word(spelling)).effect }
 
 fn stuck(spelling: Str, channel: Channel) -> Distraction {
   Distraction { word: word(spelling), channel }
 }
-
-const two_beats = Clue.rhythm(Rhythm { syllables: 2, stress: 0 })
 
 test "she begins with its use, its rhythm or a wrong word" {
   expect Search(thimble(), :use).clues == [:recollection(sewing)]

@@ -1,4 +1,4 @@
-import ./samples { alphabet, with_a_slip }
+import ./samples { alphabet, picked, picked_word, with_a_slip, with_slips }
 
 test "each kind of slip counts as one" {
   typed = each("neeedle", "nedle", "neadle", "needel", "eedle", "needlex", "enedle")
@@ -86,14 +86,9 @@ test "after up to three slips in any word, she offers what the slow model does" 
   mistakes: [u16?; 3],
   is_lost: Bool,
 ) {
-  meant = vocabulary.words[Int(pick) % vocabulary.words.size]
+  meant = picked_word(pick)
   spellings = [meant.spelling] + meant.other_spellings
-  var typed = copy spellings[Int(pick) % spellings.size]
-  for mistake in mistakes.filter_map(each => each) {
-    choices = with_a_slip(typed, alphabet)
-    typed = choices[Int(mistake) % choices.size]
-  }
-
+  typed = with_slips(picked(spellings, pick), mistakes.filter_map(each => each))
   lost = if is_lost { meant.spelling[..] } else { "thimble" }
   expect offered(typed, lost) == slowly_offered(typed, lost)
 }

@@ -1,7 +1,7 @@
-import ./clues { Clue }
+import ./clues { Clue, LostWord }
 import ./comparing
-import ./samples { alphabet, with_a_slip }
-import ./vocabulary { Channel }
+import ./samples { alphabet, picked, picked_word, with_a_slip, with_slips }
+import ./vocabulary { Channel, Word }
 
 fn Visit.say(edit self, line: Str) -> Text { script.lay_out(@hear(line)).words().list().join(" ") }
 
@@ -415,19 +415,17 @@ type Move =
   | story(u8?)
   | the_word
 
+fn confusable_with(lost: LostWord, channel: Channel) -> List<Word> {
+  vocabulary.words.filter(word => comparing.is_confusable(lost, word, channel))
+}
+
 fn Visit.line_for(self, move: Move) -> Text {
   lost = @search.lost
   match move {
-    :guess(pick) => vocabulary.words[Int(pick) % vocabulary.words.size].spelling
-    :near_guess(pick, channel) => {
-      near = vocabulary.words.filter(word => comparing.is_confusable(lost, word, channel))
-      near[Int(pick) % near.size].spelling
-    }
-    :tied_guess(pick) => lost.ties[Int(pick) % lost.ties.size]
-    :slip(pick, mistake) => {
-      slipped = with_a_slip(vocabulary.words[Int(pick) % vocabulary.words.size].spelling, alphabet)
-      slipped[Int(mistake) % slipped.size]
-    }
+    :guess(pick) => picked_word(pick).spelling
+    :near_guess(pick, channel) => picked(confusable_with(lost, channel), pick).spelling
+    :tied_guess(pick) => picked(lost.ties, pick)
+    :slip(pick, mistake) => with_slips(picked_word(pick).spelling, [mistake])
     :line(text) => text
     :chat => "/chat"
     :notes => "/notes"
@@ -639,7 +637,7 @@ test "every kind of clue is restored, whether it's told or held back" {
   var visit = Visit(story.passages, each(0..story.passages.size))
   lost = copy visit.search.lost
   for channel in Channel.all {
-    for word in vocabulary.words.filter(word => comparing.is_confusable(lost, word, channel)) {
+    for word in confusable_with(lost, channel) {
       if word == lost.word { continue }
       _ = visit.hear(word.spelling)
       expect visit.after_a_break() == visit
