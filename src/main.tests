@@ -6,6 +6,7 @@ import server/scenarios {
   HostProcess, becomes_true, count_files_containing, main_host, read_file_bytes, remove_file,
   run_command, set_disk_fault, start_command, write_file,
 }
+import ./playing { unwrapped }
 
 fn with_game(scene: fn()) { scenarios.run(main, autostart: false, scene) }
 
@@ -59,8 +60,6 @@ test "there's no way in by a wrong word, or by the last one" with scenarios {
     expect refused.stderr.contains(message)
   })
 }
-
-fn unwrapped(page: Str) -> Text { page.words().list().join(" ") }
 
 // Runs the game with a line for each of the typed words, and returns what it printed.
 fn evening(typed: Str, options: Str = "--save game") -> Text {

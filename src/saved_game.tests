@@ -1,13 +1,8 @@
 import codec
-
-fn after(lines: Str) -> Visit {
-  var played = Visit(story.passages)
-  for line in lines.words() { _ = played.hear(line) }
-  played
-}
+import ./playing { visit_after }
 
 test "a game reads back, unless it's cut short, added to or changed" {
-  played = after("pin bobbin pincushion glove")
+  played = visit_after("pin bobbin pincushion glove")
   contents = encode(played)
   expect decode(story.passages, contents) == played
   expect decode(story.passages, concat([contents, "\n"])) is none
@@ -36,13 +31,13 @@ test "even decoded, the file doesn't have the word, a recollection or a secret" 
 }
 
 test "even decoded, the file doesn't hint at a held-back clue, or name an untold wrong word" {
-  shown = inverted(encode(after("pin bobbin pincushion glove"))).utf8_lossy()
+  shown = inverted(encode(visit_after("pin bobbin pincushion glove"))).utf8_lossy()
   expect shown.contains("pincushion")
   expect not shown.contains(each("finger", "hand", "thimble", "cymbal"))
 }
 
 test "two guesses don't run together into the word" {
-  played = after("thimble barometer parachute apprentice mannequin flap linen")
+  played = visit_after("thimble barometer parachute apprentice mannequin flap linen")
   expect played.search.guesses.size == 2
   expect not encode(played).utf8_lossy().lower_ascii().contains("lapel")
 }

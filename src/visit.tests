@@ -1,13 +1,16 @@
-import ./clues { Clue, LostWord }
-import ./comparing
-import ./samples { alphabet, picked, picked_word, with_a_slip, with_slips }
-import ./vocabulary { Channel, Word }
+import ./clues { Clue }
+import ./playing {
+  Move, Position, confusable_with, line_for, not_in_stock, one_at_a_time, reminder, replies, say,
+  seeking, visit_after,
+}
+import ./samples { alphabet, with_a_slip }
+import ./vocabulary { Channel }
 
-fn Visit.say(edit self, line: Str) -> Text { script.lay_out(@hear(line)).words().list().join(" ") }
+const instructions = "When she loses a word, type a guess."
 
 test "the word earns the rest of the passage, and the next one begins" {
   var visit = Visit(story.passages)
-  reply = visit.say("thimble")
+  reply = say(edit visit, "thimble")
   expect reply.starts_with("\"THIMBLE! ")
   expect reply.contains(story.passages[0].sequel)
   expect reply.contains(story.passages[1].lead_in)
@@ -17,56 +20,56 @@ test "the word earns the rest of the passage, and the next one begins" {
 test "she knows the word with both channels stuck, and the next word starts clear" {
   var visit = Visit(story.passages)
   for guess in "pin needle awl bodkin bobbin nimble tumble humble mumble".words() {
-    _ = visit.say(guess)
+    _ = say(edit visit, guess)
   }
 
   expect visit.search.distractions.size == 2
-  expect visit.say("thimble").contains(story.passages[0].sequel)
+  expect say(edit visit, "thimble").contains(story.passages[0].sequel)
   expect visit.search.distractions == []
 }
 
 test "a held-back clue is told by the next chat, and by nothing before it" {
   var visit = Visit(story.passages)
   on_a_finger = "You wore it on the end of one finger."
-  for guess in ["pin", "bobbin", "pincushion"] { _ = visit.say(guess) }
-  expect visit.say("glove").contains("I can't get past PINCUSHION")
+  for guess in ["pin", "bobbin", "pincushion"] { _ = say(edit visit, guess) }
+  expect say(edit visit, "glove").contains("I can't get past PINCUSHION")
   for line in ["mitten", "glove", "nimble", "cow", "/notes", "/help", "xyzzy", "thimbl", "", "/"] {
-    expect not visit.say(line).contains(on_a_finger)
+    expect not say(edit visit, line).contains(on_a_finger)
   }
 
-  expect visit.say("/chat").contains("There, that's shifted PINCUSHION. Oh! {on_a_finger}")
-  expect visit.say("/notes").contains(on_a_finger)
-  expect not visit.say("/chat").contains(on_a_finger)
+  expect say(edit visit, "/chat").contains("There, that's shifted PINCUSHION. Oh! {on_a_finger}")
+  expect say(edit visit, "/notes").contains(on_a_finger)
+  expect not say(edit visit, "/chat").contains(on_a_finger)
 }
 
 test "a later word doesn't move the story on" {
   var visit = Visit(story.passages)
-  _ = visit.say("barometer")
+  _ = say(edit visit, "barometer")
   expect visit.words_found == 0
 }
 
 test "a secret costs at most one chat" {
   var visit = Visit(story.passages)
   chats = each(0..4)
-  for _ in 0..chats { _ = visit.say("/chat") }
-  expect visit.say("thimble").contains(story.passages[0].secret) == (chats <= 1)
+  for _ in 0..chats { _ = say(edit visit, "/chat") }
+  expect say(edit visit, "thimble").contains(story.passages[0].secret) == (chats <= 1)
 }
 
 test "chats about one word don't cost the next one's secret" {
   var visit = Visit(story.passages, story.passages.size - 2)
-  for line in ["/chat", "/chat", "cataract", "/chat"] { _ = visit.say(line) }
-  expect visit.say("heirloom").ends_with("She trusted you with 1 secret today.]")
+  for line in ["/chat", "/chat", "cataract", "/chat"] { _ = say(edit visit, line) }
+  expect say(edit visit, "heirloom").ends_with("She trusted you with 1 secret today.]")
 }
 
 test "chatting alone gets every word to its last letter, and never says it" {
   var visit = Visit(story.passages)
   for passage in story.passages {
     var said = ""
-    for _ in 0..25 { said.add(visit.say("/chat")) }
+    for _ in 0..25 { said.add(say(edit visit, "/chat")) }
     expect said.contains(voice.clue(:first_letters(passage.lost.all_but_last_letter())))
     expect said.ends_with("It's only the one letter.\"")
     expect not said.lower_ascii().contains(passage.lost.word.spelling)
-    _ = visit.say(passage.lost.word.spelling)
+    _ = say(edit visit, passage.lost.word.spelling)
   }
 
   expect visit.is_over()
@@ -75,9 +78,10 @@ test "chatting alone gets every word to its last letter, and never says it" {
 test "wherever the player leaves, the word that she gives leads back to the same place" {
   var visit = Visit(story.passages)
   for passage in story.passages[..story.passages.size - 1] {
-    _ = visit.say(passage.lost.word.spelling)
+    _ = say(edit visit, passage.lost.word.spelling)
     var leaving = copy visit
-    (_, some(way_back)) = leaving.say("/quit").cut_text("--after ") else panic("a way back in")
+    (_, some(way_back)) =
+      say(edit leaving, "/quit").cut_text("--after ") else panic("a way back in")
     resumed = resume(story.passages, way_back.trim_suffix("]"))
     expect resumed.words_found == visit.words_found
     expect resumed.search == visit.search
@@ -86,18 +90,6 @@ test "wherever the player leaves, the word that she gives leads back to the same
     expect opening.has(:speech("Where had we got to? Oh, yes. {passage.sequel}"))
     expect opening.has(:speech(story.passages[visit.words_found].lead_in))
   }
-}
-
-fn seeking(sought: Str) -> Visit {
-  position = story.passages.find_where(passage => passage.lost.word.spelling == sought)
-    else panic("a word that she loses")
-  Visit(story.passages, position)
-}
-
-// Returns her reply to each of the typed words, in a fresh search for `sought`.
-fn replies(sought: Str, typed: Str) -> List<Text> {
-  var visit = seeking(sought)
-  typed.words().map(line => visit.say(line))
 }
 
 test "naming what a recollection is about jogs her, and is noted as warm" {
@@ -192,9 +184,6 @@ test "a word with a particular tie jogs her after one of the same broad sort" {
     .contains("You had to tip your head back to see it.")
 }
 
-const reminder = "[Type a word, or /chat, /notes, /story, /help or /quit.]"
-const instructions = "When she loses a word, type a guess."
-
 test "HELP can be typed back when she points it out" {
   said = replies("apprentice", "shelf help")
   expect said[0].contains("HELP is nearer in meaning than SHELF.")
@@ -205,25 +194,23 @@ test "HELP can be typed back when she points it out" {
 
 test "guessing CHAT doesn't spend a chat" {
   var visit = seeking("ventriloquist")
-  expect visit.say("chat")
-    == "\"That's not a word I keep in stock, love. Try me with a plainer one.\" {reminder}"
-  expect visit.say("hint")
+  expect say(edit visit, "chat") == "{not_in_stock} {reminder}"
+  expect say(edit visit, "hint")
     == "\"I can't place that one, so I couldn't say if it's near or far.\" {reminder}"
-  expect visit.say("change the subject")
-    == "\"One word at a time, love, or I'll drop the lot.\" {reminder}"
+  expect say(edit visit, "change the subject") == "{one_at_a_time} {reminder}"
   expect visit.search == seeking("ventriloquist").search
-  expect visit.say("/notes").contains("with 1 chat to spare")
+  expect say(edit visit, "/notes").contains("with 1 chat to spare")
 }
 
 test "guessing EXIT doesn't end the game" {
   var visit = seeking("parachute")
   for line in ["exit", "goodbye"] {
-    expect visit.say(line).ends_with(reminder)
+    expect say(edit visit, line).ends_with(reminder)
     expect not visit.is_over()
   }
 
-  expect visit.say("?").contains(instructions)
-  expect visit.say("quit").ends_with("--after barometer]")
+  expect say(edit visit, "?").contains(instructions)
+  expect say(edit visit, "quit").ends_with("--after barometer]")
   expect visit.is_over()
 }
 
@@ -240,7 +227,7 @@ test "the reminder follows her reply to a line that may have been meant as a com
     "Goodbye!",
   )
   for _ in 0..2 {
-    reply = visit.say(line)
+    reply = say(edit visit, line)
     expect reply.starts_with("\"") and reply.ends_with(reminder) and reply.count(reminder) == 1
   }
 
@@ -249,9 +236,9 @@ test "the reminder follows her reply to a line that may have been meant as a com
 
 test "the reminder isn't added to any other reply" {
   var visit = seeking("thimble")
-  expect visit.say(each("/hint", "/exit", " /change the subject", "")) == reminder
+  expect say(edit visit, each("/hint", "/exit", " /change the subject", "")) == reminder
   for line in ["is it help", "helps", "a chat", "help me", "xyzzy", "/help", "/chat", "?", "quit"] {
-    expect not visit.say(line).contains(reminder)
+    expect not say(edit visit, line).contains(reminder)
   }
 }
 
@@ -315,8 +302,6 @@ test "she doesn't say that a guess with no tie is warm, even if the notes do" {
 
 fn question(choice: Str) -> Text { "\"Did you mean {choice}, love?\"" }
 
-const not_in_stock = "\"That's not a word I keep in stock, love. Try me with a plainer one.\""
-
 test "she only asks about NEEDLE, and I take her up on it by typing it" {
   said = replies("thimble", "neadle /notes needle")
   expect said[0] == "\"Did you mean NEEDLE, love?\""
@@ -338,7 +323,7 @@ test "she offers the first three of the words that take the fewest slips" {
     ("calender", "CALENDAR"),
   )
   var visit = seeking("thimble")
-  expect visit.say(typed) == question(choice)
+  expect say(edit visit, typed) == question(choice)
 }
 
 test "JEWELRY is JEWELLERY" {
@@ -361,18 +346,16 @@ test "her question doesn't use up one of her ways to say that she lacks a word" 
 
 test "padding doesn't earn a short word more slips" {
   var visit = seeking("thimble")
-  expect visit.say(each("is it a nedel", "maybe px")) == not_in_stock
+  expect say(edit visit, each("is it a nedel", "maybe px")) == not_in_stock
 }
 
 test "she doesn't question several words, a likely command or a word with an ending" {
   var visit = seeking("thimble")
-  for line in ["pin cushon", "nea dle"] {
-    expect visit.say(line) == "\"One word at a time, love, or I'll drop the lot.\""
-  }
+  for line in ["pin cushon", "nea dle"] { expect say(edit visit, line) == one_at_a_time }
 
-  expect visit.say("hint") == "{not_in_stock} {reminder}"
-  expect visit.say("is it hint").contains("HIT")
-  expect visit.say("pins") == replies("thimble", "pin")[0]
+  expect say(edit visit, "hint") == "{not_in_stock} {reminder}"
+  expect say(edit visit, "is it hint").contains("HIT")
+  expect say(edit visit, "pins") == replies("thimble", "pin")[0]
 }
 
 const most_of_its_letters = "\"Oh! That's got most of its letters. Try it another way.\""
@@ -392,50 +375,17 @@ test "a slip of the lost word has most of its letters, and changes nothing" {
     ("heirloom", "is it a hair loom?"),
   )
   var visit = seeking(sought)
-  expect visit.say(typed) == most_of_its_letters
+  expect say(edit visit, typed) == most_of_its_letters
   expect visit == seeking(sought)
 }
 
 test "a word of hers is still a guess, however like the lost one it's spelt" {
   var lapel = seeking("lapel"), thimble = seeking("thimble"), heirloom = seeking("heirloom")
-  expect lapel.say("ladle").starts_with("\"LADLE.")
-  expect thimble.say("a nimble").starts_with("\"NIMBLE.")
-  expect heirloom.say("her loom").starts_with("\"LOOM.")
-  expect heirloom.say("old ring") == "\"One word at a time, love, or I'll drop the lot.\""
+  expect say(edit lapel, "ladle").starts_with("\"LADLE.")
+  expect say(edit thimble, "a nimble").starts_with("\"NIMBLE.")
+  expect say(edit heirloom, "her loom").starts_with("\"LOOM.")
+  expect say(edit heirloom, "old ring") == one_at_a_time
 }
-
-type Move =
-  | guess(u16)
-  | near_guess(u8, Channel)
-  | tied_guess(u8)
-  | slip(u16, u16)
-  | line(Text)
-  | chat
-  | notes
-  | story(u8?)
-  | the_word
-
-fn confusable_with(lost: LostWord, channel: Channel) -> List<Word> {
-  vocabulary.words.filter(word => comparing.is_confusable(lost, word, channel))
-}
-
-fn Visit.line_for(self, move: Move) -> Text {
-  lost = @search.lost
-  match move {
-    :guess(pick) => picked_word(pick).spelling
-    :near_guess(pick, channel) => picked(confusable_with(lost, channel), pick).spelling
-    :tied_guess(pick) => picked(lost.ties, pick)
-    :slip(pick, mistake) => with_slips(picked_word(pick).spelling, [mistake])
-    :line(text) => text
-    :chat => "/chat"
-    :notes => "/notes"
-    :story(none) => "/story"
-    :story(some(number)) => "/story {number % 17}"
-    :the_word => lost.word.spelling
-  }
-}
-
-type Position = Int where 0 <= it < 15
 
 test "whatever is typed, she doesn't say the word before the player does" (
   start: Position,
@@ -445,7 +395,7 @@ test "whatever is typed, she doesn't say the word before the player does" (
   for move in moves.first_items(12) {
     if visit.is_over() { return }
     (sought, found_before) = (copy visit.search.lost.word.spelling, visit.words_found)
-    reply = visit.say(visit.line_for(move))
+    reply = say(edit visit, line_for(visit, move))
     expect reply.lower_ascii().contains(sought) == (visit.words_found > found_before)
   }
 }
@@ -456,7 +406,7 @@ test "no slip in any spelling of the lost word makes her say it" {
   var visit = Visit(story.passages, start)
   for spelling in [lost.spelling] + lost.other_spellings {
     for typed in with_a_slip(spelling, alphabet).filter(typed => not lost.answers_to(typed)) {
-      expect (typed, visit.say(typed).lower_ascii().contains(lost.spelling)) == (typed, false)
+      expect (typed, say(edit visit, typed).lower_ascii().contains(lost.spelling)) == (typed, false)
     }
   }
 }
@@ -468,9 +418,9 @@ test "without the lines that she questioned, every other reply is the same" (
   var asked = Visit(story.passages, start), unasked = Visit(story.passages, start)
   for move in moves.first_items(20) {
     if asked.is_over() { return }
-    line = asked.line_for(move)
-    reply = asked.say(line)
-    if not reply.contains("Did you mean") { expect unasked.say(line) == reply }
+    line = line_for(asked, move)
+    reply = say(edit asked, line)
+    if not reply.contains("Did you mean") { expect say(edit unasked, line) == reply }
     expect asked == unasked
   }
 }
@@ -482,7 +432,7 @@ test "wherever a visit begins, nothing that leads up to a word has the word in i
   var said = script.lay_out(visit.opening())
   for passage in story.passages[start..] {
     expect not said.lower_ascii().contains(passage.lost.word.spelling)
-    said.add(visit.say(passage.lost.word.spelling))
+    said.add(say(edit visit, passage.lost.word.spelling))
   }
 }
 
@@ -490,10 +440,10 @@ test "she says each clue as it comes, and the notes keep it" (start: Position, m
   var visit = Visit(story.passages, start)
   for move in moves.first_items(12) {
     (known, found_before) = (copy visit.search.clues, visit.words_found)
-    reply = visit.say(visit.line_for(move))
+    reply = say(edit visit, line_for(visit, move))
     if visit.is_over() { return }
 
-    notes = visit.say("/notes")
+    notes = say(edit visit, "/notes")
     for clue in visit.search.clues {
       is_news = visit.words_found > found_before or not known.has(clue)
       if is_news { expect reply.contains(voice.clue(clue)) }
@@ -513,7 +463,7 @@ const brush_offs: List<Text> = [
 fn Visit.expect_warmth_if_due(edit self, line: Str) {
   var before = copy @search
   heard = hearing.interpret(line, before.lost.word)
-  reply = @say(line)
+  reply = say(edit self, line)
   if heard is :guess(guess)
       and before.lost.ties.has(guess.spelling)
       and before.consider(guess).effect is :drifted(_) {
@@ -521,8 +471,8 @@ fn Visit.expect_warmth_if_due(edit self, line: Str) {
     expect reply.count("You're warm") == 1
     expect not brush_offs.any(phrase => reply.contains(phrase))
 
-    (_, some(warm)) =
-      @say("/notes").cut_text("Warm in meaning, nearest first: ") else panic("a warm guess")
+    (_, some(warm)) = say(edit self, "/notes").cut_text("Warm in meaning, nearest first: ")
+      else panic("a warm guess")
     expect warm.cut('.').0.split_text(", ").has(voice.quoted(guess))
   } else {
     expect not reply.contains("You're warm")
@@ -545,15 +495,8 @@ test "whatever came before, she says that I'm warm just when it's due" (
   var visit = Visit(story.passages, start)
   for move in moves.first_items(12) {
     if visit.is_over() { return }
-    visit.expect_warmth_if_due(visit.line_for(move))
+    visit.expect_warmth_if_due(line_for(visit, move))
   }
-}
-
-// THIMBLE's secret is earned, BAROMETER's is missed, and PARACHUTE is being sought.
-fn on_the_moor() -> Visit {
-  var visit = Visit(story.passages)
-  for line in ["thimble", "/chat", "/chat", "barometer"] { _ = visit.hear(line) }
-  visit
 }
 
 test "/story reads back what's been earned, or one passage of it" {
@@ -574,13 +517,15 @@ test "/story reads back what's been earned, or one passage of it" {
     [:heading("The moor, 1943 (word 3 of 15)"), :speech(third.lead_in)],
   ]
 
-  var visit = on_the_moor()
+  // THIMBLE's secret is earned, BAROMETER's is missed, and PARACHUTE is being sought.
+  on_the_moor = visit_after("thimble /chat /chat barometer")
+  var visit = copy on_the_moor
   expect visit.hear("/story") == pages[0] + pages[1] + pages[2]
   for at, page in pages { expect visit.hear("/story {at + 1}") == page }
-  expect visit.say(each("/story 4", "/story 0", "/story two"))
+  expect say(edit visit, each("/story 4", "/story 0", "/story two"))
     == "[Type /story, or /story and a number from 1 to 3.]"
-  expect visit == on_the_moor()
-  expect visit.say("/story parachute").starts_with("\"PARACHUTE! ")
+  expect visit == on_the_moor
+  expect say(edit visit, "/story parachute").starts_with("\"PARACHUTE! ")
 }
 
 test "a passage that was skipped is read back with no word of its secret" {
@@ -624,7 +569,7 @@ test "a visit that's restored after every line goes just as one that isn't" (
 ) {
   var stayed = Visit(story.passages, start), came_back = Visit(story.passages, start)
   for move in moves.first_items(20) {
-    line = stayed.line_for(move)
+    line = line_for(stayed, move)
     expect came_back.hear(line) == stayed.hear(line)
     if stayed.has_left { return }
     came_back = came_back.after_a_break()
