@@ -11,6 +11,8 @@ pub const reminder = "[Type a word, or /chat, /notes, /story, /help or /quit.]"
 pub const one_at_a_time = "\"One word at a time, love, or I'll drop the lot.\""
 pub const not_in_stock = "\"That's not a word I keep in stock, love. Try me with a plainer one.\""
 
+pub fn question(choice: Str) -> Text { "\"Did you mean {choice}, love?\"" }
+
 // Puts a page on one row, so that a test needn't know where its rows break.
 pub fn unwrapped(page: Str) -> Text { page.words().list().join(" ") }
 
