@@ -4,6 +4,33 @@ import ./voice
 
 fn heard(line: Str) -> Heard { interpret(line, word("thimble")) }
 
+type Filler = a | the | it | maybe | could | think | needle | xyzzy
+type Gap = space | hyphen | comma | soft_hyphen
+
+table written(gap: Gap) -> Str {
+  :space       => " "
+  :hyphen      => "-"
+  :comma       => ", "
+  :soft_hyphen => "\u{ad}"
+}
+
+fn said(fillers: [Filler]) -> Text { fillers.map(filler => filler.name).join(" ") }
+
+// Unless it's the lost word after all, or another of hers, she hears it as a misspelling.
+fn expect_a_misspelling(typed: Str, lost: Word) {
+  if vocabulary.find(typed) is not none { return }
+
+  var lines: List<Text> = [typed, "is it a {typed}?", "silver {typed}"]
+  for at in 1..typed.size {
+    (first, second) = (typed[..at], typed[at..])
+    if not is_padding(first) and not is_padding(second) { lines.push("{first} {second}") }
+  }
+
+  expect lines.filter(line => interpret(line, lost) is not :misspelling | :the_word) == []
+}
+
+// The lost word
+
 test "she knows the word however it's dressed" {
   line = each(
     "thimble",
@@ -36,23 +63,6 @@ test "she knows a split word in a longer line" {
   expect interpret(line, word("parachute")) == :the_word
 }
 
-test "two guesses with padding between them aren't one word" {
-  expect interpret(each("heir? maybe loom", "sun, perhaps flower"), word("heirloom"))
-    == :several_words
-}
-
-type Filler = a | the | it | maybe | could | think | needle | xyzzy
-type Gap = space | hyphen | comma | soft_hyphen
-
-table written(gap: Gap) -> Str {
-  :space       => " "
-  :hyphen      => "-"
-  :comma       => ", "
-  :soft_hyphen => "\u{ad}"
-}
-
-fn said(fillers: [Filler]) -> Text { fillers.map(filler => filler.name).join(" ") }
-
 test "she knows each lost word, however it's split and whatever is around it" (
   before: List<Filler>,
   gaps: [Gap?; 20],
@@ -69,6 +79,19 @@ test "she knows each lost word, however it's split and whatever is around it" (
       expect interpret("{said(before)} {split} {said(after)}", passage.lost.word) == :the_word
     }
   }
+}
+
+// Guesses
+
+test "a guess may be padded, or written as two words" {
+  expect heard(each("needle", "Needles?", "was it a needle", "it's her needle"))
+    == :guess(word("needle"))
+  expect heard(each("pin cushion", "a pin-cushion")) == :guess(word("pincushion"))
+}
+
+test "two guesses with padding between them aren't one word" {
+  expect interpret(each("heir? maybe loom", "sun, perhaps flower"), word("heirloom"))
+    == :several_words
 }
 
 test "the two parts of a word aren't that word if there's another between them" (
@@ -92,12 +115,6 @@ test "the two parts of a word aren't that word if there's another between them" 
   }
 }
 
-test "a guess may be padded, or written as two words" {
-  expect heard(each("needle", "Needles?", "was it a needle", "it's her needle"))
-    == :guess(word("needle"))
-  expect heard(each("pin cushion", "a pin-cushion")) == :guess(word("pincushion"))
-}
-
 test "what isn't a guess" {
   expect heard(each("thimbl", "thymble", "thimblerigger", "a silver thimple")) == :misspelling
   expect heard(each("xyzzy", "thimphu")) == :unknown_word
@@ -105,6 +122,30 @@ test "what isn't a guess" {
   expect heard("needle and thread") == :several_words
   expect heard(each("", "  ", "123", "is it a", "針")) == :nothing
 }
+
+test "every other word of hers can be guessed" {
+  for other in vocabulary.words {
+    if other.spelling == "thimble" { continue }
+    expect heard("a {other.spelling}") == :guess(other)
+    expect heard(other.spelling) == :guess(other)
+  }
+}
+
+test "no form of any word of hers is questioned" {
+  for other in vocabulary.words {
+    questioned = other.forms().filter(form => heard(form) is not :guess(_) | :the_word)
+    expect questioned == []
+  }
+}
+
+test "in any search, a word that she names can be typed back as she wrote it" {
+  lost = story.passages[each(0..story.passages.size)].lost.word
+  for other in vocabulary.words {
+    if other != lost { expect interpret(voice.quoted(other), lost) == :guess(other) }
+  }
+}
+
+// Misspellings
 
 test "LABEL is no misspelling of LAPEL, even after another word" {
   expect interpret("price label", word("lapel")) == :several_words
@@ -118,19 +159,6 @@ test "no word of hers is a misspelling of a lost one, alone or after another wor
 
     expect mistaken == []
   }
-}
-
-// Unless it's the lost word after all, or another of hers, she hears it as a misspelling.
-fn expect_a_misspelling(typed: Str, lost: Word) {
-  if vocabulary.find(typed) is not none { return }
-
-  var lines: List<Text> = [typed, "is it a {typed}?", "silver {typed}"]
-  for at in 1..typed.size {
-    (first, second) = (typed[..at], typed[at..])
-    if not is_padding(first) and not is_padding(second) { lines.push("{first} {second}") }
-  }
-
-  expect lines.filter(line => interpret(line, lost) is not :misspelling | :the_word) == []
 }
 
 test "one slip in any spelling of a lost word is a misspelling, however it's split" {
@@ -148,6 +176,8 @@ test "so are two slips, if they leave seven letters or more" (mistakes: [u16; 2]
     }
   }
 }
+
+// Commands
 
 test "commands" {
   expect heard(each("/chat", " /CHAT ")) == :command(:chat)
@@ -171,26 +201,4 @@ test "what only resembles a command is heard like any other line" {
   expect heard(each("help", "Help!")) == :guess(word("help"))
   expect heard(each("chat", "hint", "exit", "goodbye")) == :unknown_word
   expect heard(each("Change the subject.", "change subject")) == :several_words
-}
-
-test "every other word of hers can be guessed" {
-  for other in vocabulary.words {
-    if other.spelling == "thimble" { continue }
-    expect heard("a {other.spelling}") == :guess(other)
-    expect heard(other.spelling) == :guess(other)
-  }
-}
-
-test "no form of any word of hers is questioned" {
-  for other in vocabulary.words {
-    questioned = other.forms().filter(form => heard(form) is not :guess(_) | :the_word)
-    expect questioned == []
-  }
-}
-
-test "in any search, a word that she names can be typed back as she wrote it" {
-  lost = story.passages[each(0..story.passages.size)].lost.word
-  for other in vocabulary.words {
-    if other != lost { expect interpret(voice.quoted(other), lost) == :guess(other) }
-  }
 }

@@ -2,6 +2,11 @@ import ./samples { picked }
 
 fn closeness_of(a: Str, b: Str) -> Int { closeness(of(a.words().list()), of(b.words().list())) }
 
+fn pick(first: u8, others: [u8]) -> Meaning {
+  senses = ([first] + others).map(at => picked(weights.keys(), at))
+  of(senses.map(sense => sense[..]))
+}
+
 test "closeness is the share of the senses that two meanings have in common" {
   expect closeness_of("tool sewing", "sewing tool") == 100
   expect closeness_of("tool sewing", "tool garden") == 50
@@ -23,11 +28,6 @@ test "a meaning needs senses, and only listed ones" {
 
 test "no sense is listed twice" {
   expect weights.size == [subjects, associations, traits].sum(list => list.words().count())
-}
-
-fn pick(first: u8, others: [u8]) -> Meaning {
-  senses = ([first] + others).map(at => picked(weights.keys(), at))
-  of(senses.map(sense => sense[..]))
 }
 
 test "closeness is the same both ways, from 0 to 100" (a: (u8, List<u8>), b: (u8, List<u8>)) {

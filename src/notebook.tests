@@ -1,6 +1,14 @@
 import ./samples { picked_word, thimble, word }
 import ./story
 
+// Reads back the guesses that the notes list after a heading.
+fn listed_under(heading: Str, search: Search) -> List<Text> {
+  :note(notes) = pages(search)[1] else panic("the second page is the notes")
+  row = notes.lines().first_where(row => row.starts_with(heading)) else return []
+  (_, some(names)) = row.trim_suffix(".").cut_text(": ") else panic("a heading has a list")
+  names.split_text(", ").map(name => name.lower_ascii())
+}
+
 test "the notes have every clue, the guesses in order, and what's stuck" {
   var search = Search(thimble(), :use)
   for guess in ["cow", "glove", "nimble", "needle", "pin"] { _ = search.consider(word(guess)) }
@@ -27,14 +35,6 @@ test "the notes say when the secret has gone" {
   expect pages(search)[1] == :note("You can still earn this secret, with 0 chats to spare.")
   _ = search.change_subject()
   expect pages(search)[1] == :note("She's lost her thread, and won't think to tell this secret.")
-}
-
-// Reads back the guesses that the notes list after a heading.
-fn listed_under(heading: Str, search: Search) -> List<Text> {
-  :note(notes) = pages(search)[1] else panic("the second page is the notes")
-  row = notes.lines().first_where(row => row.starts_with(heading)) else return []
-  (_, some(names)) = row.trim_suffix(".").cut_text(": ") else panic("a heading has a list")
-  names.split_text(", ").map(name => name.lower_ascii())
 }
 
 test "the notes bear out all that she has said" (picks: [u16; 12]) {

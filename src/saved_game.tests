@@ -1,6 +1,35 @@
 import codec
 import ./playing { visit_after }
 
+// Never make this again. It has to go on opening, whatever words are added to her vocabulary.
+const first_release = """
+  546970206f662048657220546f6e6775650a7c60ad345c65579d3fc8c53fe84c7e02fe95a7dfab979e8bd88cdf968bde
+  dfb097d3df86908adf9c939a899a8ddf8b97969198d1fda7a9a6908adf949a8f8bdf979a8ddf8b90df979a8ddf8b978d
+  9a9e9bd1dfac979adf8b9e949a8cdf8b979adf8f96918cdf908a8bdf9099df979a8ddf92908a8b97d3df9e919bdf9390
+  889a8d8cdf979a8ddf8990969c9ad1fea75ca6908adf9e8c94df9e9d908a8bdf8b979adf9c9e8bd1df83dfab979e8bd8
+  8cdfa8908d8c8b9a9bd1dfb79ad88cdf91908bdf9296919ad3df979adf958a8c8bdf979e8cdf97968cdf8f908c8bdf8c
+  9a918bdf979a8d9ad1dfb79adf88969393df90919386df8c939a9a8fdf9091df919e8986df9d938a9ad3df9e919bdf90
+  919386df9699df968bd88cdf9b8a9adf908a8bdf8b979adf919a878bdf92908d91969198d1fcb29190d3df9d8a8bdf88
+  9e968bd1fea7d0b097d3dfb6df88968c97df86908adf979e9b91d88bd1dfb19088df968bd88cdf9e9393dfb6df9c9e91
+  df979a9e8dd1fe7a62e8dbdaebd9604ce93f9f9e9db78f9e8d9e949a9a8b3f6664fe9cbb8c969394b78f9e8d9e949a9a
+  8bb89d9e93939090919c3fc0523f36373ef85cff5b19e2e0
+  """
+
+// Never make this again either. It was saved with --after cataract, after "jewellery", "jewelry"
+// and "plum", when the first two were different words.
+const two_spellings = """
+  546970206f662048657220546f6e6775650a7c60ad345c6557913f66343f66343f66343f66343f66343f66343f66343f
+  66343f66343f66343f66343f66343f66343f66347e02fe9db29190d3df9d8a8bdf889e968bd1fe7a62e8dbdaebd9604c
+  e93f9f9fff9cb6959a889a93939a8d86b8959a889a938d86bb8f938a929d3ef85cff3ef85cfd893432e4
+  """
+
+fn open_hex(hex: Str) -> Visit {
+  contents = codec.from_hex(hex.replace("\n", "")) else panic("it's hex")
+  decode(story.passages, contents) else panic("it should open")
+}
+
+// Reading back
+
 test "a game reads back, unless it's cut short, added to or changed" {
   played = visit_after("pin bobbin pincushion glove")
   contents = encode(played)
@@ -16,6 +45,8 @@ test "a game reads back, unless it's cut short, added to or changed" {
     }
   }
 }
+
+// What the file mustn't show
 
 test "even decoded, the file doesn't have the word, a recollection or a secret" {
   position = each(0..story.passages.size)
@@ -42,23 +73,10 @@ test "two guesses don't run together into the word" {
   expect not encode(played).utf8_lossy().lower_ascii().contains("lapel")
 }
 
-// Never make this again. It has to go on opening, whatever words are added to her vocabulary.
-const first_release = """
-  546970206f662048657220546f6e6775650a7c60ad345c65579d3fc8c53fe84c7e02fe95a7dfab979e8bd88cdf968bde
-  dfb097d3df86908adf9c939a899a8ddf8b97969198d1fda7a9a6908adf949a8f8bdf979a8ddf8b90df979a8ddf8b978d
-  9a9e9bd1dfac979adf8b9e949a8cdf8b979adf8f96918cdf908a8bdf9099df979a8ddf92908a8b97d3df9e919bdf9390
-  889a8d8cdf979a8ddf8990969c9ad1fea75ca6908adf9e8c94df9e9d908a8bdf8b979adf9c9e8bd1df83dfab979e8bd8
-  8cdfa8908d8c8b9a9bd1dfb79ad88cdf91908bdf9296919ad3df979adf958a8c8bdf979e8cdf97968cdf8f908c8bdf8c
-  9a918bdf979a8d9ad1dfb79adf88969393df90919386df8c939a9a8fdf9091df919e8986df9d938a9ad3df9e919bdf90
-  919386df9699df968bd88cdf9b8a9adf908a8bdf8b979adf919a878bdf92908d91969198d1fcb29190d3df9d8a8bdf88
-  9e968bd1fea7d0b097d3dfb6df88968c97df86908adf979e9b91d88bd1dfb19088df968bd88cdf9e9393dfb6df9c9e91
-  df979a9e8dd1fe7a62e8dbdaebd9604ce93f9f9e9db78f9e8d9e949a9a8b3f6664fe9cbb8c969394b78f9e8d9e949a9a
-  8bb89d9e93939090919c3fc0523f36373ef85cff5b19e2e0
-  """
+// Games that earlier releases saved
 
 test "a game that the first release saved still opens" {
-  contents = codec.from_hex(first_release.replace("\n", "")) else panic("it's hex")
-  var opened = decode(story.passages, contents) else panic("it should open")
+  var opened = open_hex(first_release)
   expect opened.search.guesses.map(guess => guess.spelling) == ["silk", "parakeet", "balloon"]
   expect opened.search.stuck_words().map(word => word.spelling) == ["parakeet"]
   expect opened.search.clues.size == 3 and opened.search.chats_to_spare() == 0
@@ -69,17 +87,8 @@ test "a game that the first release saved still opens" {
   expect opened.hear("/chat")[0] == :action("You ask if she's had any difficult customers.")
 }
 
-// Never make this again either. It was saved with --after cataract, after "jewellery", "jewelry"
-// and "plum", when the first two were different words.
-const two_spellings = """
-  546970206f662048657220546f6e6775650a7c60ad345c6557913f66343f66343f66343f66343f66343f66343f66343f
-  66343f66343f66343f66343f66343f66343f66347e02fe9db29190d3df9d8a8bdf889e968bd1fe7a62e8dbdaebd9604c
-  e93f9f9fff9cb6959a889a93939a8d86b8959a889a938d86bb8f938a929d3ef85cff3ef85cfd893432e4
-  """
-
 test "a game that has two spellings of one word opens, with that word once" {
-  contents = codec.from_hex(two_spellings.replace("\n", "")) else panic("it's hex")
-  var opened = decode(story.passages, contents) else panic("it should open")
+  var opened = open_hex(two_spellings)
   expect opened.words_found == 14 and opened.search.clues.size == 2
   expect opened.hear("/notes")[1] == :note("""
     Warm in meaning, nearest first: JEWELLERY.

@@ -6,6 +6,12 @@ fn stuck(spelling: Str, channel: Channel) -> Distraction {
   Distraction { word: word(spelling), channel }
 }
 
+// Few words, most of them near, so that they often get in each other's way.
+type Guess = needle | pin | awl | glove | helmet | nimble | cymbal | thistle | tumble | bubble | cow
+type Move = guess(Guess) | change_subject
+
+// Clues and stuck words
+
 test "she begins with its use, its rhythm or a wrong word" {
   expect Search(thimble(), :use).clues == [:recollection(sewing)]
   expect Search(thimble(), :rhythm).clues == [two_beats]
@@ -18,6 +24,38 @@ test "a near guess releases a clue, and the next from the same side gets stuck" 
   expect search.try_word("bobbin") == :lodged(stuck("bobbin", :meaning))
   expect search.try_word("shears") == :crowded_out(stuck("bobbin", :meaning))
 }
+
+test "her own wrong word sticks if it's said back to her" {
+  var warned = Search(thimble(), :wrong_word), unwarned = Search(thimble(), :use)
+  expect warned.try_word("cymbal") == :lodged(stuck("cymbal", :sound))
+  expect unwarned.try_word("cymbal") == :released(:echo(:rhyme, word("cymbal")))
+}
+
+test "a particular tie doesn't by itself make a guess stick" {
+  var search = Search(thimble(), :use)
+  expect search.try_word("hand") is :drifted(_)
+  expect search.try_word("pin") == :lodged(stuck("pin", :meaning))
+}
+
+test "a stuck channel gives no clues, and no clue is told twice" (offer: Offer, moves: List<Move>) {
+  var search = Search(thimble(), offer)
+  for move in moves {
+    blocked = search.distractions.map(distraction => distraction.channel)
+    match move {
+      :change_subject => _ = search.change_subject()
+      :guess(guess) => if search.try_word(guess.name) is :released(clue) {
+        expect not blocked.has(if clue is :recollection(_) { :meaning } else { :sound })
+      }
+    }
+
+    for clue in search.clues { expect search.clues.count(other => other == clue) == 1 }
+    for channel in Channel.all {
+      expect search.distractions.count(distraction => distraction.channel == channel) <= 1
+    }
+  }
+}
+
+// Changing the subject
 
 test "a distraction holds back its own channel's clues until the subject changes" {
   var search = Search(thimble(), :use)
@@ -49,12 +87,6 @@ test "with nothing held back, a change of subject lets one clue surface" {
   expect search.subject_changes == 2
 }
 
-test "her own wrong word sticks if it's said back to her" {
-  var warned = Search(thimble(), :wrong_word), unwarned = Search(thimble(), :use)
-  expect warned.try_word("cymbal") == :lodged(stuck("cymbal", :sound))
-  expect unwarned.try_word("cymbal") == :released(:echo(:rhyme, word("cymbal")))
-}
-
 test "a clue that her wrong word earned still comes back, though the word itself doesn't" {
   var search = Search(thimble(), :rhythm)
   for guess in ["tumble", "humble", "mumble"] { _ = search.try_word(guess) }
@@ -63,6 +95,8 @@ test "a clue that her wrong word earned still comes back, though the word itself
   expect search.change_subject() == [rhyme]
   expect search.change_subject() == [:recollection(sewing)]
 }
+
+// Drifting
 
 test "a far guess only drifts, and a repeated one changes nothing" {
   var search = Search(thimble(), :rhythm)
@@ -86,33 +120,7 @@ test "her mind doesn't wander past a stuck word, or back to a guess" {
     and not drift.stirred.has(word("pig"))
 }
 
-test "a particular tie doesn't by itself make a guess stick" {
-  var search = Search(thimble(), :use)
-  expect search.try_word("hand") is :drifted(_)
-  expect search.try_word("pin") == :lodged(stuck("pin", :meaning))
-}
-
-// Few words, most of them near, so that they often get in each other's way.
-type Guess = needle | pin | awl | glove | helmet | nimble | cymbal | thistle | tumble | bubble | cow
-type Move = guess(Guess) | change_subject
-
-test "a stuck channel gives no clues, and no clue is told twice" (offer: Offer, moves: List<Move>) {
-  var search = Search(thimble(), offer)
-  for move in moves {
-    blocked = search.distractions.map(distraction => distraction.channel)
-    match move {
-      :change_subject => _ = search.change_subject()
-      :guess(guess) => if search.try_word(guess.name) is :released(clue) {
-        expect not blocked.has(if clue is :recollection(_) { :meaning } else { :sound })
-      }
-    }
-
-    for clue in search.clues { expect search.clues.count(other => other == clue) == 1 }
-    for channel in Channel.all {
-      expect search.distractions.count(distraction => distraction.channel == channel) <= 1
-    }
-  }
-}
+// Restoring
 
 test "a saved search that breaks the rules isn't restored" {
   saved = SavedSearch {

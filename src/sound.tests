@@ -1,3 +1,22 @@
+fn echoes_between(a: Str, b: Str) -> List<Echo> {
+  (first, second) = (parse(a), parse(b))
+  Echo.all.filter(echo => first.echoes(second, echo))
+}
+
+fn sound_around(before: [Phoneme], after: [Phoneme]) -> Sound {
+  Sound { phonemes: before + [Phoneme.kit] + after, stressed_at: before.size }
+}
+
+// Tries every way of lining the two up.
+fn slow_distance(from: [Phoneme], to: [Phoneme]) -> Int {
+  if from.is_empty() or to.is_empty() { return 4 * (from.size + to.size) }
+  swap_cost = if from[0] == to[0] { 0 } else if from[0].family == to[0].family { 3 } else { 4 }
+  min(
+    swap_cost + slow_distance(from[1..], to[1..]),
+    4 + min(slow_distance(from[1..], to), slow_distance(from, to[1..])),
+  )
+}
+
 test "a respelling gives the syllables and the stress" {
   expect parse("thred").rhythm() == Rhythm { syllables: 1, stress: 0 }
   expect parse("THIM-bul").rhythm() == Rhythm { syllables: 2, stress: 0 }
@@ -8,11 +27,6 @@ test "a respelling gives the syllables and the stress" {
 test "a respelling needs known sounds, one vowel in each syllable, and one stress" {
   respelling = each("", "cat", "thim-bul", "THIM-BUL", "THIM-bl", "thimbul", "THIM--bul")
   expect parse(respelling) fails BadRespelling { .. }
-}
-
-fn echoes_between(a: Str, b: Str) -> List<Echo> {
-  (first, second) = (parse(a), parse(b))
-  Echo.all.filter(echo => first.echoes(second, echo))
 }
 
 test "echoes are the ones that an ear would hear" {
@@ -41,10 +55,6 @@ test "words fall away from thimble in the order that an ear would put them" {
   for at in 1..scores.size { expect scores[at] < scores[at - 1] }
 }
 
-fn sound_around(before: [Phoneme], after: [Phoneme]) -> Sound {
-  Sound { phonemes: before + [Phoneme.kit] + after, stressed_at: before.size }
-}
-
 test "closeness is the same both ways, and is 100 only for the same sounds" (
   a: (List<Phoneme>, List<Phoneme>),
   b: (List<Phoneme>, List<Phoneme>),
@@ -53,16 +63,6 @@ test "closeness is the same both ways, and is 100 only for the same sounds" (
   expect closeness(first, second) == closeness(second, first)
   expect 0 <= closeness(first, second) <= 100
   expect (closeness(first, second) == 100) == (first == second)
-}
-
-// Tries every way of lining the two up.
-fn slow_distance(from: [Phoneme], to: [Phoneme]) -> Int {
-  if from.is_empty() or to.is_empty() { return 4 * (from.size + to.size) }
-  swap_cost = if from[0] == to[0] { 0 } else if from[0].family == to[0].family { 3 } else { 4 }
-  min(
-    swap_cost + slow_distance(from[1..], to[1..]),
-    4 + min(slow_distance(from[1..], to), slow_distance(from, to[1..])),
-  )
 }
 
 test "distance matches a slow model" (from: List<Phoneme>, to: List<Phoneme>) {

@@ -1,6 +1,11 @@
 import ./samples { protect, word }
 import ./search { Effect }
 
+fn said(effect: Effect, stuck: [Distraction] = []) -> List<Line> {
+  var phrasing = Phrasing()
+  reaction(word("glove"), Reaction { effect, comparisons: [] }, stuck, edit phrasing)
+}
+
 test "each clue says just what it holds" {
   expect clue(:recollection(protect)) == "It kept her from harm."
   expect clue(:rhythm(Rhythm { syllables: 4, stress: 1 }))
@@ -21,11 +26,6 @@ test "a comparison has its words the right way round" {
     == "PIN isn't as near in meaning as COW."
   expect comparison(Comparison { ..made, verdict: :level })
     == "In sound, there's little to choose between PIN and COW."
-}
-
-fn said(effect: Effect, stuck: [Distraction] = []) -> List<Line> {
-  var phrasing = Phrasing()
-  reaction(word("glove"), Reaction { effect, comparisons: [] }, stuck, edit phrasing)
 }
 
 test "a clue that's held back isn't told" {
