@@ -1,11 +1,9 @@
 #!/bin/sh
 # Plays the built program, $PROGRAM. It runs in an empty folder.
 set -eu
-project=$(dirname "$0")/..
+. "$(dirname "$0")/helpers.sh"
 
-expect_text() {
-  tr -s ' \n' ' ' < out | grep -qF -- "$1" || { echo "expected '$1', but got: $(tail -n 20 out)"; exit 1; }
-}
+expect_text() { has_text out "$1" || fail "expected '$1', but got: $(tail -n 20 out)"; }
 
 printf 'pin\nbobbin\npincushion\nglove\n/chat\nis it a thimble?\n/quit\n' | "$PROGRAM" > out
 expect_text 'It lived in the workbox'
@@ -25,15 +23,15 @@ expect_text "not a word I keep in stock"
 expect_text 'THIMBLE!'
 
 # Every other word that she knows, in one search, and then the notes on them all.
-cat "$project"/src/words/*.txt | grep '^[a-z]' | sed 's,[ /].*,,' | grep -vx thimble > guesses
+all_but_thimble > guesses
 echo /notes | cat guesses - | "$PROGRAM" > out
 expect_text 'Warm in meaning, nearest first: NEEDLE'
-if grep -i thimble out; then echo 'she gave the word away'; exit 1; fi
+if grep -i thimble out; then fail 'she gave the word away'; fi
 
 # Every word that she knows with its first two letters swapped, which mostly gets her question.
 sed 's/\(.\)\(.\)/\2\1/' guesses | { echo htimble; cat; } | "$PROGRAM" > out
 expect_text 'Did you mean NEEDLE, love?'
-if grep -i thimble out; then echo 'her question gave the word away'; exit 1; fi
+if grep -i thimble out; then fail 'her question gave the word away'; fi
 
 # Every guess again for each lost word, with chats and other lines to draw out her set phrases.
 search_for() {
@@ -44,7 +42,7 @@ search_for() {
   } | "$PROGRAM" ${2:+--after "$2"} > out
   expect_text "That's got most of its letters"
   expect_text 'Warm in meaning, nearest first: '
-  if grep -i "$1" out; then echo "she gave $1 away"; exit 1; fi
+  if grep -i "$1" out; then fail "she gave $1 away"; fi
 }
 
 echo thimble >> guesses

@@ -1,10 +1,7 @@
 #!/bin/sh
 # Plays the built program, $PROGRAM, with --save on a real disk. It runs in an empty folder.
 set -eu
-project=$(dirname "$0")/..
-
-fail() { echo "$1"; exit 1; }
-has_text() { tr -s ' \n' ' ' < "$1" | grep -qF -- "$2"; }
+. "$(dirname "$0")/helpers.sh"
 
 expect_refusal() {
   if "$PROGRAM" --save "$1" < /dev/null > out 2> err; then fail "$1 wasn't refused"; fi
@@ -62,7 +59,7 @@ expect_left_alone 'rm taken; mkfifo taken' "it's a pipe"
 expect_left_alone 'rm taken; mkdir taken' "it's a folder"
 
 # After every other word that she knows, coming back still changes nothing.
-cat "$project"/src/words/*.txt | grep '^[a-z]' | sed 's,[ /].*,,' | grep -vx thimble > guesses
+all_but_thimble > guesses
 printf '%s\n' /notes pin /chat /chat /story > later
 cat guesses later | "$PROGRAM" | sed -n '/Warm in meaning, nearest/,/Off you go/p' > stayed
 "$PROGRAM" --save long < guesses > out
