@@ -9,6 +9,7 @@ import ./vocabulary { Channel, Word }
 
 pub const reminder = "[Type a word, or /chat, /notes, /story, /help or /quit.]"
 pub const one_at_a_time = "\"One word at a time, love, or I'll drop the lot.\""
+pub const most_of_its_letters = "\"Oh! That's got most of its letters. Try it another way.\""
 pub const not_in_stock = "\"That's not a word I keep in stock, love. Try me with a plainer one.\""
 
 pub fn question(choice: Str) -> Text { "\"Did you mean {choice}, love?\"" }

@@ -181,6 +181,34 @@ test "a game keeps to its own file when its link is pointed at another" with sce
   })
 }
 
+test "a game keeps to its own file when its link is deleted" with scenarios {
+  with_game(() => {
+    _ = evening("", "--save bob")
+    main_host().run_function(() => file_details.make_symlink("bob", "current"))
+    game = waiting_game("current")
+
+    main_host().run_function(() => io.remove("current"))
+    game.type_text("thimble\n/quit\n")
+    expect game.wait_for_exit(1s) == 0
+    expect game.stdout().ends_with("[To carry on from here, run the game with --save current]\n\n")
+    expect place_in("bob") == "2" and read_file_bytes("current") is none
+  })
+}
+
+test "a hard link lets a second game in, and then each name has a game of its own" with scenarios {
+  with_game(() => {
+    _ = evening("pin")
+    main_host().run_function(() => file_details.make_hard_link("game", "other"))
+    first = waiting_game("game")
+    _ = evening("thimble /quit", "--save other")
+
+    first.type_text("cow\n/quit\n")
+    expect first.wait_for_exit(1s) == 0
+    expect (place_in("other"), place_in("game")) == ("2", "1")
+    expect evening("").contains("[Warm in meaning, nearest first: PIN. Cold: COW.")
+  })
+}
+
 // A file that changes during a game
 
 test "she stops, and doesn't write over what was put in her file's place" with scenarios {

@@ -1,5 +1,5 @@
 import codec
-import ./playing { visit_after }
+import ./playing { most_of_its_letters, say, visit_after }
 
 // Never make this again. It has to go on opening, whatever words are added to her vocabulary.
 const first_release = """
@@ -21,6 +21,14 @@ const two_spellings = """
   546970206f662048657220546f6e6775650a7c60ad345c6557913f66343f66343f66343f66343f66343f66343f66343f
   66343f66343f66343f66343f66343f66343f66347e02fe9db29190d3df9d8a8bdf889e968bd1fe7a62e8dbdaebd9604c
   e93f9f9fff9cb6959a889a93939a8d86b8959a889a938d86bb8f938a929d3ef85cff3ef85cfd893432e4
+  """
+
+// Nor this. It was saved after "xyzzy" and "cow", which each use up one of her set phrases.
+const two_phrases = """
+  546970206f662048657220546f6e6775650a7c60ad345c65579f7e02fe9ba7bcab979e8bd88cdf91908bdf9edf88908d
+  9bdfb6df949a9a8fdf9691df8c8b909c94d3df9390899ad1dfab8d86df929adf88968b97df9edf8f939e96919a8ddf90
+  919ad1feaa9190d3df91908b97969198d88cdf9c9092969198d1fe7a62e8dbdaebd9604ce93f9f9fff9ebc9c90889e3e
+  f85cff7ca0c820
   """
 
 fn open_hex(hex: Str) -> Visit {
@@ -95,4 +103,13 @@ test "a game that has two spellings of one word opens, with that word once" {
     Cold: PLUM.
     You can still earn this secret, with 1 chat to spare.
     """)
+}
+
+test "in a game that an earlier release saved, she goes on to her next phrases" {
+  var opened = open_hex(two_phrases)
+  expect ["thimbl", "xyzzy", "horse"].map(line => say(edit opened, line)) == [
+    most_of_its_letters,
+    "\"I can't place that one, so I couldn't say if it's near or far.\"",
+    "\"HORSE... PIG... HOSE... no, I'm just wandering now.\"",
+  ]
 }

@@ -1,7 +1,7 @@
 // Leaving a game with --save, and coming back to it. These run the real main.
 import server/scenarios { count_files_containing, read_file_bytes, run_command, start_command }
 import ../main { comes_to_say, evening, goodbye, with_game }
-import ../playing { unwrapped }
+import ../playing { most_of_its_letters, unwrapped }
 import ../story
 
 // Splits what was printed into the opening, each reply and the goodbye.
@@ -62,6 +62,18 @@ test "her replies are the same in one run as with a run for each line" with scen
     replies = lines.map(line => pages_of("many", [line])[1])
     expect replies == pages_of("one", lines)[1..=9]
     expect replies[4].contains("I can't place that one, so I couldn't say if it's near or far.")
+  })
+}
+
+test "on my return, she goes on to her next phrases" with scenarios {
+  with_game(() => {
+    _ = evening("xyzzy cow /quit")
+    expect evening("thimbl xyzzy horse").ends_with(unwrapped("""
+      {most_of_its_letters}
+      "I can't place that one, so I couldn't say if it's near or far."
+      "HORSE... PIG... HOSE... no, I'm just wandering now."
+      {goodbye}
+      """))
   })
 }
 

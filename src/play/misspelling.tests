@@ -1,12 +1,11 @@
 // What she says to a word that's misspelt.
 import ../playing {
-  Move, Position, line_for, not_in_stock, one_at_a_time, question, reminder, replies, say, seeking,
+  Move, Position, line_for, most_of_its_letters, not_in_stock, one_at_a_time, question, reminder,
+  replies, say, seeking,
 }
 import ../samples { alphabet, with_a_slip }
 import ../story
 import ../visit { Visit }
-
-const most_of_its_letters = "\"Oh! That's got most of its letters. Try it another way.\""
 
 // The lost word
 
@@ -27,6 +26,18 @@ test "a slip of the lost word has most of its letters, and changes nothing" {
   var visit = seeking(sought)
   expect say(edit visit, typed) == most_of_its_letters
   expect visit == seeking(sought)
+}
+
+test "so does a quarter of it wrong, or its first two thirds, but no less" {
+  expect replies("ventriloquist", each("vintriloqwest", "ventriloq")) == [most_of_its_letters]
+  expect replies("ventriloquist", each("vintrilakwist", "ventrilo")) == [not_in_stock]
+}
+
+test "padding is dropped before words are run together, unless they spell the lost one" {
+  var visit = seeking("apprentice")
+  expect say(edit visit, "a prentis") == not_in_stock
+  expect say(edit visit, "aprentis") == most_of_its_letters
+  expect say(edit visit, "a prentice").starts_with("\"APPRENTICE! ")
 }
 
 test "a word of hers is still a guess, however like the lost one it's spelt" {
@@ -74,6 +85,12 @@ test "she offers the first three of the words that take the fewest slips" {
   expect say(edit visit, typed) == question(choice)
 }
 
+test "she offers a word for a slip in its listed plural, but not in one that a rule makes" {
+  expect replies("thimble", "geeze leavez womem")
+    == [question("GOOSE"), question("LEAF"), question("WOMAN")]
+  expect replies("thimble", each("knivez", "wolvez")) == [not_in_stock]
+}
+
 test "padding doesn't earn a short word more slips" {
   var visit = seeking("thimble")
   expect say(edit visit, each("is it a nedel", "maybe px")) == not_in_stock
@@ -87,6 +104,8 @@ test "she doesn't question several words, a likely command or a word with an end
   expect say(edit visit, "is it hint").contains("HIT")
   expect say(edit visit, "pins") == replies("thimble", "pin")[0]
 }
+
+test "a stray key parts a word in two" { expect replies("thimble", "need;e") == [one_at_a_time] }
 
 test "her question doesn't use up one of her ways to say that she lacks a word" {
   expect replies("thimble", "neadle nedel sissors paraffin px") == [

@@ -17,6 +17,11 @@ test "a word whose ending changes its spelling is the same guess as the plain wo
   expect replies(sought, typed) == ["\"{plain}... no, but wait. {clue}\""]
 }
 
+test "endings go by spelling alone, so PASTED is PAST" {
+  said = replies("thimble", "pasted")
+  expect said == replies("thimble", "past") and said[0].starts_with("\"PAST.")
+}
+
 test "JEWELRY is JEWELLERY" {
   expect replies("thimble", "jewelery") == [question("JEWELLERY")]
   expect replies("heirloom", "jewelry jewellery") == [
