@@ -10,8 +10,8 @@ pub type Command = chat | notes | help | quit
 pub type Heard =
   | the_word
   | guess(Word)
-  | misspelling              // of the lost word
-  | slip(meant: List<Word>)  // an unknown word that's spelt nearly as these are
+  | misspelt_lost_word
+  | misspelt_other_word(offers: List<Word>)  // She asks if one of these was meant.
   | unknown_word
   | several_words
   | command(Command)
@@ -56,28 +56,28 @@ pub fn interpret(line: Str, target: Word) -> Heard {
   claim if result is :story(_) { line.trim().starts_with("/") }
 
   // She never asks if the lost word was meant, and never questions a word that she knows.
-  claim if result is :slip(meant) {
-    not meant.is_empty() and every word in meant { word.spelling != target.spelling }
+  claim if result is :misspelt_other_word(offers) {
+    not offers.is_empty() and every word in offers { word.spelling != target.spelling }
   }
 
   spec spoken = without_padding(words_in(line))
-  claim if result is :slip(_) {
+  claim if result is :misspelt_other_word(_) {
     spoken.size == 1 and vocabulary.find(spoken.join("")) is none and not resembles_a_command(line)
   }
 
   // She offers the likeliest of all her words, and does so whenever there are any.
   spec likeliest = slips.likeliest(spoken.join(""), vocabulary.words, target)
-  claim if result is :slip(meant) { meant == likeliest }
+  claim if result is :misspelt_other_word(offers) { offers == likeliest }
   claim if result is :unknown_word { likeliest.is_empty() or resembles_a_command(line) }
 
   // A slip of the lost word, whole or in pieces, is never turned away or sent to another word.
-  claim if result is :slip(_) | :unknown_word | :several_words {
+  claim if result is :misspelt_other_word(_) | :unknown_word | :several_words {
     not slips.could_be(spoken.join(""), target) and every word in spoken {
       vocabulary.find(word) is not none or not slips.could_be(word, target)
     }
   }
 
-  claim if result is :misspelling { vocabulary.find(spoken.join("")) is none }
+  claim if result is :misspelt_lost_word { vocabulary.find(spoken.join("")) is none }
 
   if names(line, target) { return :the_word }
 
@@ -87,24 +87,28 @@ pub fn interpret(line: Str, target: Word) -> Heard {
     return if story_request(command) is some(request) { :story(request) } else { :unknown_command }
   }
 
-  offered = without_padding(typed)
-  if offered.is_empty() { return :nothing }
+  spoken = without_padding(typed)
+  if spoken.is_empty() { return :nothing }
 
-  joined = offered.join("")
+  joined = spoken.join("")
   if vocabulary.find(joined) is some(word) {
     if word.spelling == target.spelling { panic("a word answers to whatever finds it") }
     return :guess(word)
   }
 
-  unknown = offered.filter(word => vocabulary.find(word) is none)
-  if is_misspelling(joined, target) or unknown.any(word => is_misspelling(word, target)) {
-    return :misspelling
+  unknown = spoken.filter(word => vocabulary.find(word) is none)
+  if has_most_letters(joined, target) or unknown.any(word => has_most_letters(word, target)) {
+    return :misspelt_lost_word
   }
 
-  if offered.size > 1 { return :several_words }
+  if spoken.size > 1 { return :several_words }
 
-  meant = slips.likeliest(joined, vocabulary.words, target)
-  if meant.is_empty() or resembles_a_command(line) { :unknown_word } else { :slip(meant) }
+  offers = slips.likeliest(joined, vocabulary.words, target)
+  if offers.is_empty() or resembles_a_command(line) {
+    :unknown_word
+  } else {
+    :misspelt_other_word(offers)
+  }
 }
 
 fn command_in(line: Str, words: Str) -> Command? {
@@ -151,14 +155,23 @@ fn without_padding(words: [Text]) -> [Text] {
 
 fn is_padding(word: Str) -> Bool { padding.words().has(word) }
 
-// Allows the slips that she would in any other word, one wrong letter for every four in this one,
-// or anything after two thirds of it.
-fn is_misspelling(typed: Str, target: Word) -> Bool {
-  if slips.could_be(typed, target) { return true }
+// Whether it's a try at spelling the lost word. That includes any slip that she'd allow in another
+// word, or "laple" would be sent to LADLE. But the lost words are long and hard to spell, so two
+// looser rules go further.
+fn has_most_letters(typed: Str, target: Word) -> Bool {
+  slips.could_be(typed, target)
+    or starts_with_two_thirds(typed, target.spelling)
+    or is_three_quarters_right(typed, target.spelling)
+}
 
-  spelling = target.spelling
-  if 3 * typed.common_prefix(spelling).size >= 2 * spelling.size { return true }
+// This is for a try that breaks off or runs on, as "ventriloq" and "thimblerigger" do.
+fn starts_with_two_thirds(typed: Str, spelling: Str) -> Bool {
+  3 * typed.common_prefix(spelling).size >= 2 * spelling.size
+}
 
+// This is for a long word that's spelt by ear, as "vintriloqwest" is. Slips stop at two, but this
+// allowance grows with the word. It counts wrong letters, so a swap that's one slip is two here.
+fn is_three_quarters_right(typed: Str, spelling: Str) -> Bool {
   allowed = spelling.size / 4
   (typed.size - spelling.size).abs() <= allowed
     and edits.distance(typed.bytes, spelling.bytes, 1, (a, b) => if a == b { 0 } else { 1 })

@@ -26,7 +26,7 @@ fn expect_a_misspelling(typed: Str, lost: Word) {
     if not is_padding(first) and not is_padding(second) { lines.push("{first} {second}") }
   }
 
-  expect lines.filter(line => interpret(line, lost) is not :misspelling | :the_word) == []
+  expect lines.filter(line => interpret(line, lost) is not :misspelt_lost_word | :the_word) == []
 }
 
 // The lost word
@@ -116,9 +116,10 @@ test "the two parts of a word aren't that word if there's another between them" 
 }
 
 test "what isn't a guess" {
-  expect heard(each("thimbl", "thymble", "thimblerigger", "a silver thimple")) == :misspelling
+  expect heard(each("thimbl", "thymble", "thimblerigger", "a silver thimple"))
+    == :misspelt_lost_word
   expect heard(each("xyzzy", "thimphu")) == :unknown_word
-  expect heard("thim") == :slip([word("thin")])
+  expect heard("thim") == :misspelt_other_word([word("thin")])
   expect heard("needle and thread") == :several_words
   expect heard(each("", "  ", "123", "is it a", "針")) == :nothing
 }
@@ -154,7 +155,7 @@ test "LABEL is no misspelling of LAPEL, even after another word" {
 test "no word of hers is a misspelling of a lost one, alone or after another word" {
   for passage in story.passages {
     mistaken = vocabulary.words.map(other => other.spelling).filter(other => {
-      [other, "cow {other}"].any(line => interpret(line, passage.lost.word) == :misspelling)
+      [other, "cow {other}"].any(line => interpret(line, passage.lost.word) == :misspelt_lost_word)
     })
 
     expect mistaken == []

@@ -186,11 +186,11 @@ pub fn Visit.hear(edit self, line: Str) -> List<Line> {
   }
 
   // When she asks what was meant, that's all that she says, and nothing changes.
-  claim if heard is :slip(meant) {
-    identical(self, old self) and result == [:speech(voice.did_you_mean(meant))]
+  claim if heard is :misspelt_other_word(offers) {
+    identical(self, old self) and result == [:speech(voice.did_you_mean(offers))]
   }
 
-  claim if heard is :misspelling { identical(self, old self) }
+  claim if heard is :misspelt_lost_word { identical(self, old self) }
 
   // No guess can cost a chat.
   claim if not line.trim().starts_with("/") {
@@ -205,8 +205,8 @@ pub fn Visit.hear(edit self, line: Str) -> List<Line> {
     }
     :command(command) => @obey(command)
     :story(request) => storybook.pages(@passages, @secrets, request)
-    :misspelling => [:speech("Oh! That's got most of its letters. Try it another way.")]
-    :slip(meant) => [:speech(voice.did_you_mean(meant))]
+    :misspelt_lost_word => [:speech("Oh! That's got most of its letters. Try it another way.")]
+    :misspelt_other_word(offers) => [:speech(voice.did_you_mean(offers))]
     :unknown_word => [:speech(voice.unknown_word(edit @phrasing))]
     :several_words => [:speech("One word at a time, love, or I'll drop the lot.")]
     :unknown_command | :nothing => [shop.reminder()]
