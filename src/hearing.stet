@@ -19,6 +19,9 @@ pub type Heard =
   | unknown_command
   | nothing
 
+// A line such as "hint" is heard like any other, but it needs the reminder of the commands too.
+pub data Interpretation { heard: Heard, needs_reminder: Bool }
+
 // Whether the line has the word anywhere in it, even split up, as in "is it a para-chute?".
 pub fn names(line: Str, target: Word) -> Bool {
   claim if line == target.spelling { result }
@@ -38,13 +41,12 @@ pub fn names(line: Str, target: Word) -> Bool {
   false
 }
 
-// She listens for the word first, so that nothing else on the line can hide it.
-pub fn interpret(line: Str, target: Word) -> Heard {
-  claim (result is :the_word) == names(line, target)
-  claim if result is :guess(guess) { guess.spelling != target.spelling }
+pub fn interpret(line: Str, target: Word) -> Interpretation {
+  claim (result.heard is :the_word) == names(line, target)
+  claim if result.heard is :guess(guess) { guess.spelling != target.spelling }
 
   // A command is its own name after a slash. Without one, there's only "?" and "quit".
-  claim if result is :command(command) {
+  claim if result.heard is :command(command) {
     if line.trim().starts_with("/") {
       words_in(line).join(" ") == command.name
     } else {
@@ -53,32 +55,45 @@ pub fn interpret(line: Str, target: Word) -> Heard {
     }
   }
 
-  claim if result is :story(_) { line.trim().starts_with("/") }
+  claim if result.heard is :story(_) { line.trim().starts_with("/") }
 
   // She never asks if the lost word was meant, and never questions a word that she knows.
-  claim if result is :misspelt_other_word(offers) {
+  claim if result.heard is :misspelt_other_word(offers) {
     not offers.is_empty() and every word in offers { word.spelling != target.spelling }
   }
 
   spec spoken = without_padding(words_in(line))
-  claim if result is :misspelt_other_word(_) {
+  claim if result.heard is :misspelt_other_word(_) {
     spoken.size == 1 and vocabulary.find(spoken.join("")) is none and not resembles_a_command(line)
   }
 
   // She offers the likeliest of all her words, and does so whenever there are any.
   spec likeliest = slips.likeliest(spoken.join(""), vocabulary.words, target)
-  claim if result is :misspelt_other_word(offers) { offers == likeliest }
-  claim if result is :unknown_word { likeliest.is_empty() or resembles_a_command(line) }
+  claim if result.heard is :misspelt_other_word(offers) { offers == likeliest }
+  claim if result.heard is :unknown_word { likeliest.is_empty() or resembles_a_command(line) }
 
   // A slip of the lost word, whole or in pieces, is never turned away or sent to another word.
-  claim if result is :misspelt_other_word(_) | :unknown_word | :several_words {
+  claim if result.heard is :misspelt_other_word(_) | :unknown_word | :several_words {
     not slips.could_be(spoken.join(""), target) and every word in spoken {
       vocabulary.find(word) is not none or not slips.could_be(word, target)
     }
   }
 
-  claim if result is :misspelt_lost_word { vocabulary.find(spoken.join("")) is none }
+  claim if result.heard is :misspelt_lost_word { vocabulary.find(spoken.join("")) is none }
 
+  heard = make_out(line, target)
+  needs_reminder = resembles_a_command(line)
+
+  // Whoever types "hint" wants help, and didn't mean HIT. So the reminder replaces any offer.
+  if needs_reminder and heard is :misspelt_other_word(_) {
+    return Interpretation { heard: :unknown_word, needs_reminder }
+  }
+
+  Interpretation { heard, needs_reminder }
+}
+
+// She listens for the word first, so that nothing else on the line can hide it.
+fn make_out(line: Str, target: Word) -> Heard {
   if names(line, target) { return :the_word }
 
   typed = words_in(line)
@@ -104,11 +119,7 @@ pub fn interpret(line: Str, target: Word) -> Heard {
   if spoken.size > 1 { return :several_words }
 
   offers = slips.likeliest(joined, vocabulary.words, target)
-  if offers.is_empty() or resembles_a_command(line) {
-    :unknown_word
-  } else {
-    :misspelt_other_word(offers)
-  }
+  if offers.is_empty() { :unknown_word } else { :misspelt_other_word(offers) }
 }
 
 fn command_in(line: Str, words: Str) -> Command? {

@@ -2,7 +2,8 @@ import ./samples { picked_word, with_a_slip, with_slips, word }
 import ./story
 import ./voice
 
-fn heard(line: Str) -> Heard { interpret(line, word("thimble")) }
+fn heard_seeking(line: Str, lost: Word) -> Heard { interpret(line, lost).heard }
+fn heard(line: Str) -> Heard { heard_seeking(line, word("thimble")) }
 
 type Filler = a | the | it | maybe | could | think | needle | xyzzy
 type Gap = space | hyphen | comma | soft_hyphen
@@ -26,7 +27,8 @@ fn expect_a_misspelling(typed: Str, lost: Word) {
     if not is_padding(first) and not is_padding(second) { lines.push("{first} {second}") }
   }
 
-  expect lines.filter(line => interpret(line, lost) is not :misspelt_lost_word | :the_word) == []
+  expect lines.filter(line => heard_seeking(line, lost) is not :misspelt_lost_word | :the_word)
+    == []
 }
 
 // The lost word
@@ -54,13 +56,13 @@ test "she knows the word in the middle of anything" (before: Text, after: Text) 
 }
 
 test "she knows a word that's split where a piece looks like padding" {
-  expect interpret("cat a ract", word("cataract")) == :the_word
-  expect interpret("a p p r e n t i c e", word("apprentice")) == :the_word
+  expect heard_seeking("cat a ract", word("cataract")) == :the_word
+  expect heard_seeking("a p p r e n t i c e", word("apprentice")) == :the_word
 }
 
 test "she knows a split word in a longer line" {
   line = each("could it be a para-chute?", "I think para chute", "para-chute, surely")
-  expect interpret(line, word("parachute")) == :the_word
+  expect heard_seeking(line, word("parachute")) == :the_word
 }
 
 test "she knows each lost word, however it's split and whatever is around it" (
@@ -76,7 +78,7 @@ test "she knows each lost word, however it's split and whatever is around it" (
         if gaps[at] is some(gap) { split.add(written(gap)) }
       }
 
-      expect interpret("{said(before)} {split} {said(after)}", passage.lost.word) == :the_word
+      expect heard_seeking("{said(before)} {split} {said(after)}", passage.lost.word) == :the_word
     }
   }
 }
@@ -90,7 +92,7 @@ test "a guess may be padded, or written as two words" {
 }
 
 test "two guesses with padding between them aren't one word" {
-  expect interpret(each("heir? maybe loom", "sun, perhaps flower"), word("heirloom"))
+  expect heard_seeking(each("heir? maybe loom", "sun, perhaps flower"), word("heirloom"))
     == :several_words
 }
 
@@ -142,20 +144,24 @@ test "no form of any word of hers is questioned" {
 test "in any search, a word that she names can be typed back as she wrote it" {
   lost = story.passages[each(0..story.passages.size)].lost.word
   for other in vocabulary.words {
-    if other != lost { expect interpret(voice.quoted(other), lost) == :guess(other) }
+    if other != lost {
+      expect heard_seeking(voice.quoted(other), lost) == :guess(other)
+    }
   }
 }
 
 // Misspellings
 
 test "LABEL is no misspelling of LAPEL, even after another word" {
-  expect interpret("price label", word("lapel")) == :several_words
+  expect heard_seeking("price label", word("lapel")) == :several_words
 }
 
 test "no word of hers is a misspelling of a lost one, alone or after another word" {
   for passage in story.passages {
     mistaken = vocabulary.words.map(other => other.spelling).filter(other => {
-      [other, "cow {other}"].any(line => interpret(line, passage.lost.word) == :misspelt_lost_word)
+      [other, "cow {other}"].any(
+        line => heard_seeking(line, passage.lost.word) == :misspelt_lost_word
+      )
     })
 
     expect mistaken == []

@@ -138,14 +138,14 @@ pub fn Visit.hear(edit self, line: Str) -> List<Line> {
     every clue in old @search.clues { @search.clues.has(clue) }
   }
 
-  claim match hearing.interpret(line, old @search.lost.word) {
+  claim match hearing.interpret(line, old @search.lost.word).heard {
     :the_word => true
     :command(:chat) => @search.distractions.is_empty()
     else => every stuck in old @search.distractions { @search.distractions.has(stuck) }
   }
 
   // A held-back clue waits, untold, for the next chat. A chat brings back all that are waiting.
-  spec heard = hearing.interpret(line, old @search.lost.word)
+  spec heard = hearing.interpret(line, old @search.lost.word).heard
   claim every clue in (old @search).waiting() {
     match heard {
       :the_word => true
@@ -197,7 +197,8 @@ pub fn Visit.hear(edit self, line: Str) -> List<Line> {
     @search.subject_changes <= old @search.subject_changes
   }
 
-  reply: List<Line> = match hearing.interpret(line, @search.lost.word) {
+  interpretation = hearing.interpret(line, @search.lost.word)
+  reply: List<Line> = match interpretation.heard {
     :the_word => @recover_word()
     :guess(guess) => {
       reaction = @search.consider(guess)
@@ -212,7 +213,7 @@ pub fn Visit.hear(edit self, line: Str) -> List<Line> {
     :unknown_command | :nothing => [shop.reminder()]
   }
 
-  if hearing.resembles_a_command(line) { reply + [shop.reminder()] } else { reply }
+  if interpretation.needs_reminder { reply + [shop.reminder()] } else { reply }
 }
 
 fn Visit.recover_word(edit self) -> List<Line> {

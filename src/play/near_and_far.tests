@@ -15,7 +15,7 @@ const brush_offs: List<Text> = [
 // She says it just when a guess with a particular tie only sets her wandering, and the notes agree.
 fn Visit.expect_warmth_if_due(edit self, line: Str) {
   var before = copy @search
-  heard = hearing.interpret(line, before.lost.word)
+  heard = hearing.interpret(line, before.lost.word).heard
   reply = say(edit self, line)
   if heard is :guess(guess)
       and before.lost.ties.has(guess.spelling)
