@@ -7,13 +7,13 @@ import ./vocabulary { Channel }
 // If the target is one that she loses, her own ranking has to agree.
 fn is_nearer(channel: Channel, target: Str, nearer: Str, farther: Str) -> Bool {
   (word, near, far) = (samples.word(target), samples.word(nearer), samples.word(farther))
-  word.closeness(near, channel) > word.closeness(far, channel)
+  word.overlap(near, channel) > word.overlap(far, channel)
     and story.passages.filter(passage => passage.lost.word == word).all(passage => {
       comparing.ranked(passage.lost, [far, near], channel).first() == near
     })
 }
 
-test "closeness among sewing things and clothes agrees with common sense" {
+test "nearness among sewing things and clothes agrees with common sense" {
   expect is_nearer(:meaning, "thimble", "needle", "glove")
   expect is_nearer(:meaning, "thimble", "glove", "trousers")
   expect is_nearer(:meaning, "lapel", "collar", "sleeve")
@@ -23,7 +23,7 @@ test "closeness among sewing things and clothes agrees with common sense" {
   expect is_nearer(:sound, "mannequin", "cardigan", "dummy")
 }
 
-test "closeness across the whole vocabulary agrees with common sense" {
+test "nearness across the whole vocabulary agrees with common sense" {
   expect is_nearer(:meaning, "barometer", "thermometer", "clock")
   expect is_nearer(:meaning, "barometer", "clock", "sofa")
   expect is_nearer(:meaning, "parachute", "glider", "bus")

@@ -1,12 +1,19 @@
 // How she weighs one guess against another.
+//
+// There are two scores. `Word.overlap` is what any two words have in common. `nearness` is how she
+// ranks a guess at a lost word: its overlap, raised for a tie or a recollection, or lowered if it's
+// plainly cold. All that she says of a guess, and the notes, go by nearness.
 import ./clues { LostWord }
 import ./vocabulary { Channel, Word }
 
-// She doesn't choose between two words whose closeness differs by less than this.
+// She doesn't choose between two words whose nearness differs by less than this.
 const smallest_difference = 5
 
 // This is clear of the 100 points that shared senses alone can earn.
 const least_tied = 100 + smallest_difference
+
+// With this much overlap, a guess shares about half of the lost word's senses or sound.
+const least_confusable_overlap = 45
 
 // Any two words have a little of their sound in common, so sound needs more to count as warm.
 table least_warm(channel: Channel) -> Int {
@@ -17,31 +24,31 @@ table least_warm(channel: Channel) -> Int {
 // The most that a guess can score, and never be level with a warm one.
 fn plainly_cold(channel: Channel) -> Int { least_warm(channel) - smallest_difference }
 
-// How near a guess is to the lost word. Her comparisons and the notes both go by this.
-pub fn closeness(lost: LostWord, guess: Word, channel: Channel) -> Int {
+// Each channel has its own scale, so a nearness in meaning can't be set against one in sound.
+pub fn nearness(lost: LostWord, guess: Word, channel: Channel) -> Int {
   match channel {
-    :meaning => closeness_in_meaning(lost, guess)
-    :sound => closeness_in_sound(lost, guess)
+    :meaning => nearness_in_meaning(lost, guess)
+    :sound => nearness_in_sound(lost, guess)
   }
 }
 
 // Guesses fall into bands, which are far enough apart that she always chooses between them.
-fn closeness_in_meaning(lost: LostWord, guess: Word) -> Int {
-  in_common = lost.word.closeness(guess, :meaning)
-  if lost.is_tied_to(guess) { return least_tied + in_common }
+fn nearness_in_meaning(lost: LostWord, guess: Word) -> Int {
+  overlap = lost.word.overlap(guess, :meaning)
+  if lost.is_tied_to(guess) { return least_tied + overlap }
 
   can_jog_her = lost.recollections.any(recollection => recollection.is_stirred_by(guess))
-  if can_jog_her or in_common >= least_warm(:meaning) {
-    max(in_common, least_warm(:meaning))
+  if can_jog_her or overlap >= least_warm(:meaning) {
+    max(overlap, least_warm(:meaning))
   } else {
-    min(in_common, plainly_cold(:meaning))
+    min(overlap, plainly_cold(:meaning))
   }
 }
 
 // Consonants alone can earn a short word enough to be warm, as the L and M of PLUM do for HEIRLOOM.
-fn closeness_in_sound(lost: LostWord, guess: Word) -> Int {
-  in_common = lost.word.closeness(guess, :sound)
-  if sounds_nothing_like(lost, guess) { min(in_common, plainly_cold(:sound)) } else { in_common }
+fn nearness_in_sound(lost: LostWord, guess: Word) -> Int {
+  overlap = lost.word.overlap(guess, :sound)
+  if sounds_nothing_like(lost, guess) { min(overlap, plainly_cold(:sound)) } else { overlap }
 }
 
 fn sounds_nothing_like(lost: LostWord, guess: Word) -> Bool {
@@ -52,20 +59,17 @@ pub fn is_warm(lost: LostWord, guess: Word, channel: Channel) -> Bool {
   claim if channel == :meaning and lost.ties.has(guess.spelling) { result }
   claim if channel == :sound and sounds_nothing_like(lost, guess) { not result }
 
-  closeness(lost, guess, channel) >= least_warm(channel)
+  nearness(lost, guess, channel) >= least_warm(channel)
 }
 
-// Whether a guess has so much in common with the lost word that it can take its place. Ties don't
-// come into it: nobody would say CEILING for CHANDELIER.
+// Whether a guess has so much in common with the lost word that it can take its place. This goes by
+// overlap, since nearness would count ties, and nobody would say CEILING for CHANDELIER.
 pub fn is_confusable(lost: LostWord, guess: Word, channel: Channel) -> Bool {
   claim if result { is_warm(lost, guess, channel) }
 
-  in_common = match channel {
-    :meaning => lost.word.closeness(guess, :meaning)
-    :sound => closeness_in_sound(lost, guess)
-  }
-
-  in_common >= 45
+  // A word that sounds nothing like it is cold whatever its overlap, and a cold word mustn't stick.
+  lost.word.overlap(guess, channel) >= least_confusable_overlap
+    and not (channel == :sound and sounds_nothing_like(lost, guess))
 }
 
 // How a guess stands to its rival.
@@ -74,8 +78,8 @@ pub type Verdict = nearer | level | farther
 pub data Comparison { channel: Channel, guess: Word, verdict: Verdict, rival: Word }
 
 pub spec fn is_fair(comparison: Comparison, lost: LostWord) -> Bool {
-  of_guess = closeness(lost, comparison.guess, comparison.channel)
-  of_rival = closeness(lost, comparison.rival, comparison.channel)
+  of_guess = nearness(lost, comparison.guess, comparison.channel)
+  of_rival = nearness(lost, comparison.rival, comparison.channel)
   match comparison.verdict {
     :nearer => of_guess > of_rival
     :level => -5 < of_guess - of_rival < 5
@@ -87,7 +91,7 @@ pub spec fn is_fair(comparison: Comparison, lost: LostWord) -> Bool {
 // are just either side of the line can be level.
 pub proof fn warm_beats_cold(lost: LostWord, warm: Word, cold: Word, channel: Channel) {
   require is_warm(lost, warm, channel) and not is_warm(lost, cold, channel)
-  claim closeness(lost, warm, channel) > closeness(lost, cold, channel)
+  claim nearness(lost, warm, channel) > nearness(lost, cold, channel)
   claim if channel == :meaning { compare(lost, warm, cold, channel).verdict == :nearer }
 }
 
@@ -96,7 +100,7 @@ pub fn compare(lost: LostWord, guess: Word, rival: Word, channel: Channel) -> Co
   claim result.guess == guess and result.rival == rival and result.channel == channel
 
   // She doesn't split hairs.
-  claim if -5 < closeness(lost, guess, channel) - closeness(lost, rival, channel) < 5 {
+  claim if -5 < nearness(lost, guess, channel) - nearness(lost, rival, channel) < 5 {
     result.verdict == :level
   }
 
@@ -114,7 +118,7 @@ pub fn compare(lost: LostWord, guess: Word, rival: Word, channel: Channel) -> Co
     result.verdict == :farther
   }
 
-  lead = closeness(lost, guess, channel) - closeness(lost, rival, channel)
+  lead = nearness(lost, guess, channel) - nearness(lost, rival, channel)
   verdict: Verdict = if lead >= smallest_difference {
     :nearer
   } else if lead <= -smallest_difference {
@@ -137,7 +141,7 @@ pub spec fn is_best(
 ) -> Bool {
   earlier.has(rival) and rival.spelling != guess.spelling and every other in earlier {
     other.spelling == guess.spelling
-      or closeness(lost, other, channel) <= closeness(lost, rival, channel)
+      or nearness(lost, other, channel) <= nearness(lost, rival, channel)
   }
 }
 
@@ -159,7 +163,7 @@ pub fn with_the_best(lost: LostWord, guess: Word, earlier: [Word]) -> List<Compa
   var comparisons = List<Comparison>()
   for channel in Channel.all {
     if not is_warm(lost, guess, channel) { continue }
-    if rivals.max_by(rival => closeness(lost, rival, channel)) is some(best) {
+    if rivals.max_by(rival => nearness(lost, rival, channel)) is some(best) {
       comparisons.push(compare(lost, guess, best, channel))
     }
   }
@@ -172,10 +176,10 @@ pub fn ranked(lost: LostWord, guesses: [Word], channel: Channel) -> List<Word> {
   claim every guess in guesses { result.has(guess) == is_warm(lost, guess, channel) }
   claim every guess in result { guesses.has(guess) }
   claim every at in 1..result.size {
-    closeness(lost, result[at - 1], channel) >= closeness(lost, result[at], channel)
+    nearness(lost, result[at - 1], channel) >= nearness(lost, result[at], channel)
   }
 
   guesses
     .filter(guess => is_warm(lost, guess, channel))
-    .sorted_by(guess => -closeness(lost, guess, channel))
+    .sorted_by(guess => -nearness(lost, guess, channel))
 }

@@ -62,19 +62,20 @@ fn next_word(guess: Word, channel: Channel, lost: LostWord, tried: [Word]) -> Wo
 fn neighbours(word: Word, channel: Channel) -> List<Word> {
   var scored = List<(Int, Int)>()
   for position, other in vocabulary.words {
-    if other.spelling != word.spelling { scored.push((word.closeness(other, channel), position)) }
+    if other.spelling != word.spelling { scored.push((word.overlap(other, channel), position)) }
   }
 
-  scored.sort_by_int(((closeness, _)) => -closeness)
+  scored.sort_by_int(((overlap, _)) => -overlap)
   scored.first_items(reach).map(((_, position)) => copy vocabulary.words[position])
 }
 
-// Only a word that sounds very like the lost one can draw her past one with a particular tie.
+// Only a word that sounds very like the lost one can draw her past one with a particular tie. After
+// that it goes by overlap, since that has one scale for both channels, and nearness doesn't.
 fn pull(lost: LostWord, word: Word) -> (Bool, Int) {
   claim result.0 == stands_out(lost, word)
 
   is_strong = lost.is_tied_to(word) or comparing.is_confusable(lost, word, :sound)
-  (is_strong, max(lost.word.closeness(word, :meaning), lost.word.closeness(word, :sound)))
+  (is_strong, max(lost.word.overlap(word, :meaning), lost.word.overlap(word, :sound)))
 }
 
 fn find_lead(guess: Word, lost: LostWord, stirred: [Word]) -> Comparison? {

@@ -1,4 +1,4 @@
-// What words mean, as sets of senses, and how close two meanings are.
+// What words mean, as sets of senses, and how much two meanings overlap.
 
 // What sort of thing it is, and the part of life that it belongs to.
 const subjects = """
@@ -58,7 +58,7 @@ pub fn Meaning.has(self, sense: Str) -> Bool { @senses.any(own => own == sense) 
 pub type Percentage = Int where 0 <= it <= 100
 
 // Returns the percentage of the two meanings, by weight, that they have in common.
-pub fn closeness(a: Meaning, b: Meaning) -> Percentage {
+pub fn overlap(a: Meaning, b: Meaning) -> Percentage {
   in_common = a.senses.sum(sense => if b.has(sense) { weight(sense) } else { 0 })
   whole = a.senses.sum(sense => weight(sense)) + b.senses.sum(sense => weight(sense))
   200 * in_common / whole

@@ -213,8 +213,9 @@ fn Search.effect_of(self, guess: Word) -> Effect {
   :drifted(drifting.from(guess, @lost, @guesses, open_channels))
 }
 
+// This goes by overlap. By nearness, a tied word would put meaning first, however it sounded.
 fn Search.channels_most_alike_first(self, guess: Word) -> [Channel; 2] {
-  sounds_more_alike = @lost.word.closeness(guess, :sound) > @lost.word.closeness(guess, :meaning)
+  sounds_more_alike = @lost.word.overlap(guess, :sound) > @lost.word.overlap(guess, :meaning)
   if sounds_more_alike { [:sound, :meaning] } else { [:meaning, :sound] }
 }
 

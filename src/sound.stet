@@ -131,7 +131,7 @@ fn Sound.ending(self) -> [Phoneme] {
 
 // Returns 0 for words with nothing in common, up to 100 for words that sound the same. Half of it
 // is for the sounds in order. The rest is for what people recall best of a word that they've lost.
-pub fn closeness(a: Sound, b: Sound) -> Int {
+pub fn overlap(a: Sound, b: Sound) -> Int {
   greatest_distance = whole_change * max(a.phonemes.size, b.phonemes.size)
   in_order = 50 * (greatest_distance - distance(a.phonemes, b.phonemes)) / greatest_distance
   in_rhythm = if a.rhythm() == b.rhythm() { 10 } else { 0 }

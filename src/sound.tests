@@ -50,19 +50,19 @@ test "any one vowel, the rhythm or the first sound is a likeness, but other cons
 test "words fall away from thimble in the order that an ear would put them" {
   thimble = parse("THIM-bul")
   words = ["THIM-bul", "NIM-bul", "TUM-bul", "NEE-dul", "BAS-kit", "kow"]
-  scores = words.map(word => closeness(thimble, parse(word)))
+  scores = words.map(word => overlap(thimble, parse(word)))
   expect scores[0] == 100
   for at in 1..scores.size { expect scores[at] < scores[at - 1] }
 }
 
-test "closeness is the same both ways, and is 100 only for the same sounds" (
+test "overlap is the same both ways, and is 100 only for the same sounds" (
   a: (List<Phoneme>, List<Phoneme>),
   b: (List<Phoneme>, List<Phoneme>),
 ) {
   (first, second) = (sound_around(a.0, a.1), sound_around(b.0, b.1))
-  expect closeness(first, second) == closeness(second, first)
-  expect 0 <= closeness(first, second) <= 100
-  expect (closeness(first, second) == 100) == (first == second)
+  expect overlap(first, second) == overlap(second, first)
+  expect 0 <= overlap(first, second) <= 100
+  expect (overlap(first, second) == 100) == (first == second)
 }
 
 test "distance matches a slow model" (from: List<Phoneme>, to: List<Phoneme>) {

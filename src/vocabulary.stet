@@ -12,11 +12,12 @@ pub data Word { spelling: Text, other_spellings: List<Text>, sound: Sound, meani
 // The two ways in which one word can be near another.
 pub type Channel = meaning | sound
 
-// How much two words have in common, from 0 to 100. To rank guesses, use `comparing.closeness`.
-pub fn Word.closeness(self, other: Word, channel: Channel) -> Int {
+// How much any two words have in common, from 0 to 100 in either channel. It knows nothing of the
+// story. She ranks guesses by `comparing.nearness`, which builds on it.
+pub fn Word.overlap(self, other: Word, channel: Channel) -> Int {
   match channel {
-    :meaning => meaning.closeness(@meaning, other.meaning)
-    :sound => sound.closeness(@sound, other.sound)
+    :meaning => meaning.overlap(@meaning, other.meaning)
+    :sound => sound.overlap(@sound, other.sound)
   }
 }
 
