@@ -54,9 +54,6 @@ pub type Search {
     }
   }
 
-// Only claims can ask for these, so the notes can't let one slip.
-pub spec fn Search.waiting(self) -> [Clue] { @held_back }
-
 // What she has of the word before anyone has guessed. Its use is her first recollection.
 pub type Offer = use | rhythm | wrong_word
 
@@ -266,6 +263,24 @@ pub fn Search.change_subject(edit self) -> List<Clue> {
   @distractions.clear()
   @subject_changes += 1
   returned
+}
+
+// The guess is kept. It spends no chat, shifts nothing that's stuck and frees no held-back clue.
+pub spec fn Search.has_taken_a_guess(self, earlier: Search, guess: Word) -> Bool {
+  @guesses.has(guess)
+    and @subject_changes == earlier.subject_changes
+    and (every stuck in earlier.distractions { @distractions.has(stuck) })
+    and every clue in earlier.held_back { @held_back.has(clue) and not @clues.has(clue) }
+}
+
+// One chat is spent. It shifts all that's stuck and brings back all that was held back, and there's
+// a new clue until only the last letter is left.
+pub spec fn Search.has_had_a_chat(self, earlier: Search) -> Bool {
+  has_news = any clue in @clues { not earlier.clues.has(clue) }
+  @subject_changes == earlier.subject_changes + 1
+    and @distractions.is_empty()
+    and (every clue in earlier.held_back { @clues.has(clue) })
+    and (has_news or @clues.has(:first_letters(@lost.all_but_last_letter())))
 }
 
 // She tells a passage's secret if the subject was changed no more often than this.

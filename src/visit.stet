@@ -110,91 +110,44 @@ fn Visit.lead_in(self) -> List<Line> { @this_passage() + [:speech(voice.clue(@se
 pub fn Visit.hear(edit self, line: Str) -> List<Line> {
   require not @is_over()
 
+  spec earlier = old self
+  spec heard = hearing.interpret(line, earlier.search.lost.word).heard
+
   // Naming the word moves the story on by one, whatever is stuck, and nothing else does.
-  claim if hearing.names(line, old @search.lost.word) {
-    @words_found == old @words_found + 1
+  claim @passages == earlier.passages
+  claim if hearing.names(line, earlier.search.lost.word) {
+    @has_moved_on(earlier) and @has_rewarded(earlier, result)
   } else {
-    @words_found == old @words_found and @search.lost == old @search.lost
+    @is_still_seeking(earlier)
   }
 
-  claim @passages == old @passages
-  claim if old @words_found < @words_found < @passages.size { @starts_at(@words_found) }
-
-  // The word earns the rest of its passage, and the secret too if it took one chat at most.
-  spec passage = old @passages[@words_found]
-  spec earns_the_secret =
-    hearing.names(line, old @search.lost.word) and old @search.subject_changes <= 1
-  claim if @words_found > old @words_found { result.has(:speech(passage.sequel)) }
-  claim if earns_the_secret { result.has(:speech(passage.secret)) }
-  claim @secrets
-    == if @words_found == old @words_found {
-      old @secrets
-    } else {
-      old @secrets + [if earns_the_secret { Secret.earned } else { Secret.missed }]
-    }
-
-  // Until then no clue is lost, and only a change of subject shifts what's stuck.
-  claim if @words_found == old @words_found {
-    every clue in old @search.clues { @search.clues.has(clue) }
-  }
-
-  claim match hearing.interpret(line, old @search.lost.word).heard {
-    :the_word => true
-    :command(:chat) => @search.distractions.is_empty()
-    else => every stuck in old @search.distractions { @search.distractions.has(stuck) }
-  }
-
-  // A held-back clue waits, untold, for the next chat. A chat brings back all that are waiting.
-  spec heard = hearing.interpret(line, old @search.lost.word).heard
-  claim every clue in (old @search).waiting() {
-    match heard {
-      :the_word => true
-      :command(:chat) => @search.clues.has(clue)
-      else => @search.waiting().has(clue) and not @search.clues.has(clue)
-    }
-  }
-
-  // A chat adds a new clue until only the last letter is left, and her reply ends with what's new.
-  claim if heard is :command(:chat) {
-    (any clue in @search.clues { not (old @search.clues).has(clue) })
-      or @search.clues.has(:first_letters(@search.lost.all_but_last_letter()))
-  }
-
-  claim if heard is :command(:chat) {
-    new_clues = @search.clues[(old @search.clues).size..]
-    result.last() == :speech(voice.after_chat((old @search).stuck_words(), new_clues))
-  }
-
-  // Only a guess or a chat touches the search, only a chat counts against the secret, and only
-  // quitting ends the visit early.
+  // A guess or a chat changes the search, quitting ends the visit, and an unknown word uses up one
+  // of her phrases. Any other line changes nothing.
+  claim @has_left == (heard is :command(:quit))
   claim match heard {
     :the_word => true
-    :guess(guess) =>
-      @search.guesses.has(guess) and @search.subject_changes == old @search.subject_changes
-    :command(:chat) => @search.subject_changes == old @search.subject_changes + 1
-    else => identical(@search, old @search)
+    :guess(guess) => @search.has_taken_a_guess(earlier.search, guess)
+    :command(:chat) => @search.has_had_a_chat(earlier.search)
+    :command(:quit) | :unknown_word => identical(@search, earlier.search)
+    else => identical(self, earlier)
   }
-
-  claim @has_left == (heard is :command(:quit))
-
-  // Reading the story back changes nothing, and tells nothing that hasn't been earned.
-  claim if heard is :story(_) { identical(self, old self) }
-  claim if heard is :story(_) {
-    every told in result {
-      if told is :speech(words) { storybook.is_earned(words, @passages, @secrets) }
-    }
-  }
-
-  // When she asks what was meant, that's all that she says, and nothing changes.
-  claim if heard is :misspelt_other_word(offers) {
-    identical(self, old self) and result == [:speech(voice.did_you_mean(offers))]
-  }
-
-  claim if heard is :misspelt_lost_word { identical(self, old self) }
 
   // No guess can cost a chat.
   claim if not line.trim().starts_with("/") {
-    @search.subject_changes <= old @search.subject_changes
+    @search.subject_changes <= earlier.search.subject_changes
+  }
+
+  // A chat ends with what's new, /story tells only what's earned, and an offer is her whole reply.
+  claim match heard {
+    :command(:chat) => {
+      new_clues = @search.clues[earlier.search.clues.size..]
+      result.last() == :speech(voice.after_chat(earlier.search.stuck_words(), new_clues))
+    }
+    :story(_) => every told in result {
+      if told is :speech(words) { storybook.is_earned(words, @passages, @secrets) }
+    }
+    :misspelt_other_word(offers) => result == [:speech(voice.did_you_mean(offers))]
+    else => true
   }
 
   interpretation = hearing.interpret(line, @search.lost.word)
@@ -206,14 +159,39 @@ pub fn Visit.hear(edit self, line: Str) -> List<Line> {
     }
     :command(command) => @obey(command)
     :story(request) => storybook.pages(@passages, @secrets, request)
-    :misspelt_lost_word => [:speech("Oh! That's got most of its letters. Try it another way.")]
+    :misspelt_lost_word => [:speech(voice.most_of_its_letters)]
     :misspelt_other_word(offers) => [:speech(voice.did_you_mean(offers))]
     :unknown_word => [:speech(voice.unknown_word(edit @phrasing))]
-    :several_words => [:speech("One word at a time, love, or I'll drop the lot.")]
+    :several_words => [:speech(voice.one_at_a_time)]
     :unknown_command | :nothing => [shop.reminder()]
   }
 
   if interpretation.needs_reminder { reply + [shop.reminder()] } else { reply }
+}
+
+// The next word, if there is one, starts afresh.
+spec fn Visit.has_moved_on(self, earlier: Visit) -> Bool {
+  @words_found == earlier.words_found + 1
+    and (@words_found == @passages.size or @starts_at(@words_found))
+}
+
+// The word earns the rest of its passage, and the secret too if it took one chat at most.
+spec fn Visit.has_rewarded(self, earlier: Visit, reply: [Line]) -> Bool {
+  passage = earlier.passages.get(earlier.words_found) else return false
+  reply.has(:speech(passage.sequel))
+    and if earlier.search.subject_changes <= 1 {
+      reply.has(:speech(passage.secret)) and @secrets == earlier.secrets + [Secret.earned]
+    } else {
+      @secrets == earlier.secrets + [Secret.missed]
+    }
+}
+
+// Until the word is found, it doesn't change, and no clue or secret is lost.
+spec fn Visit.is_still_seeking(self, earlier: Visit) -> Bool {
+  @words_found == earlier.words_found
+    and @search.lost == earlier.search.lost
+    and @secrets == earlier.secrets
+    and every clue in earlier.search.clues { @search.clues.has(clue) }
 }
 
 fn Visit.recover_word(edit self) -> List<Line> {

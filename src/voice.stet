@@ -131,6 +131,9 @@ pub fn recognition(word: Word, edit phrasing: Phrasing) -> Text {
   "{quoted(word)}! {delight}"
 }
 
+pub const most_of_its_letters = "Oh! That's got most of its letters. Try it another way."
+pub const one_at_a_time = "One word at a time, love, or I'll drop the lot."
+
 pub fn did_you_mean(words: [Word]) -> Text {
   require not words.is_empty()
 
