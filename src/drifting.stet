@@ -10,12 +10,23 @@ const reach = 6
 // `is_from_a_tie` says that the guess itself has a particular tie to the lost thing.
 pub data Drift { stirred: List<Word>, lead: Comparison?, is_from_a_tie: Bool }
 
+// Her mind never lands on the lost word, and any lead is a fair one. She calls the guess warm just
+// when it's tied.
+pub spec fn is_honest(drift: Drift, guess: Word, lost: LostWord) -> Bool {
+  has_no_false_lead = match drift.lead {
+    some(lead) =>
+      comparing.is_fair(lead, lost) and drift.stirred.has(lead.guess) and lead.rival == guess
+    none => true
+  }
+
+  (every word in drift.stirred { word.spelling != lost.word.spelling })
+    and has_no_false_lead
+    and drift.is_from_a_tie == lost.ties.has(guess.spelling)
+}
+
 // She names one neighbour in each open channel: the one that pulls hardest toward the lost word.
 pub fn from(guess: Word, lost: LostWord, tried: [Word], open_channels: [Channel]) -> Drift {
-  claim every word in result.stirred { word.spelling != lost.word.spelling }
-  claim if result.lead is some(lead) { comparing.is_fair(lead, lost) }
-  claim if result.lead is some(lead) { result.stirred.has(lead.guess) and lead.rival == guess }
-  claim result.is_from_a_tie == lost.ties.has(guess.spelling)
+  claim is_honest(result, guess, lost)
 
   // If a word with a particular tie is within reach, she names one, or else a close sound-alike.
   claim every channel in open_channels {

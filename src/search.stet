@@ -98,76 +98,31 @@ pub data Reaction { effect: Effect, comparisons: List<Comparison> }
 // Takes a guess that isn't the word.
 pub fn Search.consider(edit self, guess: Word) -> Reaction {
   require guess.spelling != @lost.word.spelling
-  claim if result.effect is :released(clue) { clues.is_true(clue, @lost) }
-  claim every comparison in result.comparisons { comparing.is_fair(comparison, @lost) }
-  claim if result.effect is :drifted(drift) and drift.lead is some(lead) {
-    comparing.is_fair(lead, @lost)
-  }
-
-  // However her mind wanders, it never lands on the word.
-  claim if result.effect is :drifted(drift) {
-    every word in drift.stirred { word.spelling != @lost.word.spelling }
-  }
-
-  claim if result.effect is :drifted(drift) and drift.lead is some(lead) {
-    drift.stirred.has(lead.guess) and lead.rival == guess
-  }
-
-  // She says that a guess is warm as she wanders only if it's tied, and then the notes list it so.
-  claim if result.effect is :drifted(drift) {
-    drift.is_from_a_tie == @lost.ties.has(guess.spelling)
-  }
-
-  claim if result.effect is :drifted(drift) and drift.is_from_a_tie {
-    comparing.is_warm(@lost, guess, :meaning)
-  }
-
-  // A guess that stirs a clue is warm in that clue's way, and a cold one only sets her wandering.
-  claim match result.effect {
-    :released(clue) | :held_back(clue, _) => comparing.is_warm(@lost, guess, clues.channel_of(clue))
-    :lodged(stuck) | :crowded_out(stuck) =>
-      comparing.is_confusable(@lost, guess, stuck.channel) or guess == @lost.wrong_word
-    :drifted(_) | :repeated => true
-  }
-
-  claim every distraction in old @distractions { @distractions.has(distraction) }
-
-  // Only the guess itself gets stuck, and no clue gets past a word that's stuck in its way.
-  claim match result.effect {
-    :lodged(stuck) => stuck.word == guess and @distractions == old @distractions + [stuck]
-    else => @distractions == old @distractions
-  }
-
-  claim match result.effect {
-    :released(clue) => not is_blocked(@distractions, clues.channel_of(clue))
-    :held_back(clue, stuck) => @distractions.has(stuck) and stuck.channel == clues.channel_of(clue)
-    :crowded_out(stuck) => @distractions.has(stuck)
-    :lodged(_) | :drifted(_) | :repeated => true
-  }
-
-  // A repeated guess changes nothing. A new one only drifts if it isn't near and stirs no clue.
-  claim (result.effect is :repeated) == (old @guesses).has(guess)
-  claim if result.effect is :repeated { identical(self, old self) }
-  claim if result.effect is :drifted(_) {
-    every channel: Channel { not comparing.is_confusable(@lost, guess, channel) }
-  }
-
-  claim if result.effect is :drifted(_) {
-    every recollection in @lost.recollections {
-      if guess.meaning.has(recollection.sense) {
-        (@clues + @held_back).has(:recollection(recollection))
-      }
-    }
-  }
-
-  // A clue that's released is added to those told, and one that's held back to those that wait.
-  claim @clues == if result.effect is :released(clue) { old @clues + [clue] } else { old @clues }
-  claim @held_back
-    == if result.effect is :held_back(clue, _) { old @held_back + [clue] } else { old @held_back }
 
   // It's compared with the best of all the earlier guesses, and is kept for the later ones.
   claim result.comparisons == comparing.with_the_best(@lost, guess, old @guesses)
+  claim every comparison in result.comparisons { comparing.is_fair(comparison, @lost) }
   claim @guesses == if (old @guesses).has(guess) { old @guesses } else { old @guesses + [guess] }
+
+  // A repeated guess changes nothing.
+  claim (result.effect is :repeated) == (old @guesses).has(guess)
+  claim if result.effect is :repeated { identical(self, old self) }
+
+  // Any other has an effect that the rules allow.
+  claim @is_deserved(guess, result.effect) and @heeds_what_is_stuck(guess, result.effect)
+
+  // That effect is the only change to what's told, held back and stuck.
+  claim @clues == if result.effect is :released(clue) { old @clues + [clue] } else { old @clues }
+  claim @held_back
+    == if result.effect is :held_back(clue, _) { old @held_back + [clue] } else { old @held_back }
+  claim @distractions
+    == if result.effect is :lodged(stuck) { old @distractions + [stuck] } else { old @distractions }
+
+  // What she says as she wanders is true. If she calls the guess warm, so do the notes.
+  claim if result.effect is :drifted(drift) {
+    drifting.is_honest(drift, guess, @lost)
+      and (not drift.is_from_a_tie or comparing.is_warm(@lost, guess, :meaning))
+  }
 
   effect = @effect_of(guess)
   comparisons = comparing.with_the_best(@lost, guess, @guesses)
@@ -180,6 +135,34 @@ pub fn Search.consider(edit self, guess: Word) -> Reaction {
   }
 
   Reaction { effect, comparisons }
+}
+
+// A guess that stirs a clue is warm in that clue's way, and one that would stick is confusable or
+// is her wrong word. It only sets her wandering if it isn't confusable and has nothing to recall.
+spec fn Search.is_deserved(self, guess: Word, effect: Effect) -> Bool {
+  match effect {
+    :released(clue) | :held_back(clue, _) => comparing.is_warm(@lost, guess, clues.channel_of(clue))
+    :lodged(stuck) | :crowded_out(stuck) =>
+      comparing.is_confusable(@lost, guess, stuck.channel) or guess == @lost.wrong_word
+    :drifted(_) => (every channel: Channel { not comparing.is_confusable(@lost, guess, channel) })
+      and every recollection in @lost.recollections {
+        if guess.meaning.has(recollection.sense) {
+          (@clues + @held_back).has(:recollection(recollection))
+        }
+      }
+    :repeated => true
+  }
+}
+
+// Only the guess itself gets stuck, and no clue gets past a word that's stuck in its way.
+spec fn Search.heeds_what_is_stuck(self, guess: Word, effect: Effect) -> Bool {
+  match effect {
+    :released(clue) => not is_blocked(@distractions, clues.channel_of(clue))
+    :held_back(clue, stuck) => @distractions.has(stuck) and stuck.channel == clues.channel_of(clue)
+    :lodged(stuck) => stuck.word == guess
+    :crowded_out(stuck) => @distractions.has(stuck)
+    :drifted(_) | :repeated => true
+  }
 }
 
 // A guess with something new in it jogs her memory. A confusable one with nothing new gets stuck.
