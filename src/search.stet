@@ -4,6 +4,8 @@ import ./comparing { Comparison }
 import ./drifting { Drift }
 import ./vocabulary { Channel, Word }
 
+part saved_search
+
 // A guess that has got stuck. No clue can come through its channel.
 pub data Distraction { word: Word, channel: Channel }
 
@@ -271,135 +273,3 @@ const most_changes_for_a_secret = 1
 
 // Negative once the secret can't be earned.
 pub fn Search.chats_to_spare(self) -> Int { most_changes_for_a_secret - @subject_changes }
-
-// A search without its lost word. Guesses go by their spellings, so her vocabulary is free to grow.
-pub data SavedSearch {
-  clues: List<SavedClue>,
-  held_back: List<SavedClue>,
-  guesses: List<Text>,
-  distractions: List<(Text, Channel)>,
-  subject_changes: Size,
-}
-
-pub fn Search.saved(self) -> SavedSearch {
-  SavedSearch {
-    clues: @clues.map(clue => @lost.save_clue(clue)),
-    held_back: @held_back.map(clue => @lost.save_clue(clue)),
-    guesses: @guesses.map(guess => copy guess.spelling),
-    distractions: @distractions.map(stuck => (copy stuck.word.spelling, stuck.channel)),
-    subject_changes: @subject_changes,
-  }
-}
-
-// Returns none if what was saved would break the rules of a search for this word.
-pub fn restore(lost: LostWord, saved: SavedSearch) -> Search? {
-  claim if result is some(search) { search.lost == lost }
-
-  told = try restore_clues(lost, saved.clues)
-  held_back = try restore_clues(lost, saved.held_back)
-  guesses = without_repeats(try restore_guesses(saved.guesses))
-  distractions = try restore_distractions(saved.distractions)
-
-  if guesses.any(guess => guess.spelling == lost.word.spelling)
-      or distractions.any(stuck => not guesses.has(stuck.word))
-      or Channel.all.any(channel => distractions.count(stuck => stuck.channel == channel) > 1)
-      or held_back.any(clue => told.has(clue) or clue is :wrong_word(_))
-      or held_back.any(clue => not distractions.any(stuck => stuck.holds_back(clue))) {
-    return none
-  }
-
-  Search {
-    lost,
-    clues: told,
-    held_back,
-    guesses,
-    distractions,
-    subject_changes: saved.subject_changes,
-  }
-}
-
-fn restore_clues(lost: LostWord, saved: [SavedClue]) -> List<Clue>? {
-  claim match result {
-    some(restored) => restored.size == saved.size
-      and every at, clue in saved { lost.restore_clue(clue) == restored[at] }
-    none => any clue in saved { lost.restore_clue(clue) is none }
-  }
-
-  claim if result is some(restored) {
-    every clue in restored { clues.is_true(clue, lost) }
-  }
-
-  var restored = List<Clue>()
-  for clue in saved { restored.push(try lost.restore_clue(clue)) }
-  restored
-}
-
-fn restore_guesses(saved: [Text]) -> List<Word>? {
-  claim match result {
-    some(restored) => restored.size == saved.size
-      and every at, spelling in saved { vocabulary.find(spelling) == restored[at] }
-    none => any spelling in saved { vocabulary.find(spelling) is none }
-  }
-
-  var restored = List<Word>()
-  for spelling in saved { restored.push(try vocabulary.find(spelling)) }
-  restored
-}
-
-// Two guesses in a saved game may since have become spellings of one word.
-fn without_repeats(words: [Word]) -> List<Word> {
-  claim has_no_repeats(result)
-  claim every word in words { result.has(word) }
-  claim if has_no_repeats(words) { result == words }
-
-  var distinct = List<Word>()
-  for word in words { distinct.push_unique(word) }
-  distinct
-}
-
-fn restore_distractions(saved: [(Text, Channel)]) -> List<Distraction>? {
-  claim match result {
-    some(restored) => restored.size == saved.size and every at, stuck in saved {
-      vocabulary.find(stuck.0) == restored[at].word and stuck.1 == restored[at].channel
-    }
-    none => any stuck in saved { vocabulary.find(stuck.0) is none }
-  }
-
-  var restored = List<Distraction>()
-  for (spelling, channel) in saved {
-    restored.push(Distraction { word: try vocabulary.find(spelling), channel })
-  }
-
-  restored
-}
-
-fn Distraction.holds_back(self, clue: Clue) -> Bool {
-  (@channel == :meaning) == (clue is :recollection(_))
-}
-
-pub spec fn Search.is_in_her_words(self) -> Bool {
-  (every guess in @guesses { vocabulary.find(guess.spelling) == guess })
-    and (every clue in @clues { clues.is_in_her_words(clue) })
-    and every clue in @held_back { clues.is_in_her_words(clue) }
-}
-
-pub proof fn a_search_is_restored(search: Search) {
-  require search.is_in_her_words()
-  claim if restore(search.lost, search.saved()) returns restored { restored == search }
-
-  (lost, saved) = (search.lost, search.saved())
-  prove every clue in search.clues { lost.restore_clue(lost.save_clue(clue)) == clue } by {
-    clues.a_clue_is_restored(lost, clue)
-  }
-
-  prove if restore_clues(lost, saved.clues) returns restored { restored == search.clues }
-  prove if restore_clues(lost, saved.held_back) returns restored { restored == search.held_back }
-  prove if restore_distractions(saved.distractions) returns restored {
-    restored == search.distractions
-  }
-
-  // So it's the search's own parts that are checked, and they keep its rules.
-  prove Channel.all.all(
-    channel => search.distractions.count(stuck => stuck.channel == channel) <= 1
-  )
-}
