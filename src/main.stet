@@ -59,15 +59,19 @@ fn play_unsaved(after: Text?) {
 }
 
 fn play_saved(named: cli.File, after: Text?) {
-  var file = save_file.open(named.path())
-  found = file.read(story.passages)
-  is_return = found is not none
-  if is_return and after is not none { fail file.error(:already_begun) }
-
-  var start = found else begin(after)
-  start.save_name = named.text()
-  if not is_return { file.create(start) }
-  play(start, if is_return { start.opening_on_return() } else { start.opening() }, file)
+  var (file, found) = save_file.open(named.path(), story.passages)
+  match found {
+    some(saved) => {
+      if after is not none { fail file.error(:already_begun) }
+      start = saved.kept_in(named.text())
+      play(start, start.opening_on_return(), file)
+    }
+    none => {
+      start = begin(after).kept_in(named.text())
+      file.create(start)
+      play(start, start.opening(), file)
+    }
+  }
 }
 
 fn main() -> u8 {

@@ -15,7 +15,7 @@ pub type Visit {
   pub readonly words_found: Size,
   pub readonly search: Search,
   pub readonly has_left: Bool = false,
-  pub save_name: Text? = none,  // The file that the game is kept in, as the player named it.
+  save_name: Text? = none,  // The file that the game is kept in, as the player named it.
   secrets: List<Secret>,
   phrasing: Phrasing = Phrasing(),
 }
@@ -81,6 +81,9 @@ pub table CannotResume | message: LogLine {
 }
 
 fn search_for(passage: Passage) -> Search { Search(passage.lost, passage.offer) }
+
+// She names that file when the player leaves, and counts the secrets of every evening.
+pub fn Visit.kept_in(take self, save_name: Str) -> Visit { Visit { ..self, save_name } }
 
 pub fn Visit.is_over(self) -> Bool { @has_left or @words_found == @passages.size }
 
