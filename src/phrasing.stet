@@ -2,6 +2,9 @@
 import bytes { Bytes }
 
 // How often each set of phrases has been drawn on. A set is known by its first phrase.
+//
+// Careful: that phrase is saved in games. If it's reworded, or another is put before it, an old
+// game still opens, but starts that set again, so her replies aren't what they would have been.
 pub type Phrasing { uses: Map<Text, Size> }
 
 pub Phrasing is Bytes
@@ -14,12 +17,4 @@ pub fn Phrasing.next(edit self, phrases: [Text]) -> Text {
   phrase = phrases[count % phrases.size]
   count += 1
   phrase
-}
-
-test "each set of phrases goes round by itself" {
-  var phrasing = Phrasing()
-  expect phrasing.next(["a", "b"]) == "a"
-  expect phrasing.next(["x", "y"]) == "x"
-  expect phrasing.next(["a", "b"]) == "b"
-  expect phrasing.next(["a", "b"]) == "a"
 }

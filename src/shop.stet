@@ -1,4 +1,6 @@
 // What goes on in the shop, around the story.
+//
+// Saved games know each set of phrases by its first, so leave that as it is (see phrasing.stet).
 import ./phrasing { Phrasing }
 import ./script { Line }
 
@@ -30,7 +32,7 @@ pub fn reminder() -> Line {
   :note("Type a word, or /chat, /notes, /story, /help or /quit.")
 }
 
-// Each line is what the player does, a bar, and her answer.
+// Each line is what the player does, a bar, and her answer. Together they're one set of phrases.
 const small_talk_text: Str = embed "small_talk.txt"
 
 pub fn small_talk(edit phrasing: Phrasing) -> List<Line> {

@@ -1,4 +1,6 @@
 // Puts her clues and reactions into words. Nothing here is given the lost word.
+//
+// Saved games know each set of phrases by its first, so leave that as it is (see phrasing.stet).
 import ./clues { Clue }
 import ./comparing { Comparison }
 import ./drifting { Drift }
