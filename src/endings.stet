@@ -1,4 +1,7 @@
 // How English spells a word with S, ED or ING on the end.
+//
+// She takes these forms as the word, but offers nothing for a slip in one. The top of
+// vocabulary.stet says where a new form belongs.
 
 const vowels = ascii_set("aeiou")
 
@@ -22,8 +25,7 @@ pub fn added_to(word: Str) -> List<Text> {
   forms + exceptions(word).words().map(form => "{form}")
 }
 
-// The spellings that no rule gives. A plural such as GEESE or CACTI is listed with its word
-// instead.
+// The endings that no rule spells. An irregular plural such as GEESE goes in words/ instead.
 table exceptions(word: Str) -> Str {
   "bus"    => "busses bused busing"
   "canvas" => "canvasses"

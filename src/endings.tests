@@ -67,3 +67,8 @@ test "the forms of every word that ends awkwardly have been written out" {
 
   expect unchecked.join(" ") == ""
 }
+
+test "only LEAVES, MEN and WOMEN are both listed and made by rule" {
+  both = words.flat_map(word => added_to(word.spelling).filter(form => word.spellings().has(form)))
+  expect both.sorted() == ["leaves", "men", "women"]
+}

@@ -170,14 +170,14 @@ test "no word of hers is a misspelling of a lost one, alone or after another wor
 
 test "one slip in any spelling of a lost word is a misspelling, however it's split" {
   lost = story.passages[each(0..story.passages.size)].lost.word
-  for spelling in [lost.spelling] + lost.other_spellings {
+  for spelling in lost.spellings() {
     for typed in with_a_slip(spelling, "aelx") { expect_a_misspelling(typed, lost) }
   }
 }
 
 test "so are two slips, if they leave seven letters or more" (mistakes: [u16; 2]) {
   for lost in story.passages.map(passage => passage.lost.word) {
-    for spelling in [lost.spelling] + lost.other_spellings {
+    for spelling in lost.spellings() {
       typed = with_slips(spelling, mistakes)
       if typed.size >= 7 { expect_a_misspelling(typed, lost) }
     }

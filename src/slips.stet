@@ -49,6 +49,7 @@ spec fn slips_to(typed: Str, word: Word) -> Int {
   if is_near(typed, word, 1) { 1 } else if is_near(typed, word, 2) { 2 } else { 3 }
 }
 
+// An offer tries this on every word of hers, so it doesn't build the list of `spellings()`.
 fn is_near(typed: Str, word: Word, slips: Int) -> Bool {
   is_within(typed, word.spelling, slips)
     or word.other_spellings.any(other => is_within(typed, other, slips))

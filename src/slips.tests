@@ -24,6 +24,7 @@ fn slowly_offered(typed: Str, lost: Str) -> Text {
   near.sorted().first_items(3).join(" ")
 }
 
+// As part of the model, this puts a word's spellings together for itself.
 fn words_among(spellings: Set<Text>, lost: Str) -> List<Text> {
   vocabulary.words
     .filter(word => ([word.spelling] + word.other_spellings).any(listed => spellings.has(listed)))
@@ -91,8 +92,7 @@ test "after up to three slips in any word, she offers what the slow model does" 
   is_lost: Bool,
 ) {
   meant = picked_word(pick)
-  spellings = [meant.spelling] + meant.other_spellings
-  typed = with_slips(picked(spellings, pick), mistakes.filter_map(each => each))
+  typed = with_slips(picked(meant.spellings(), pick), mistakes.filter_map(each => each))
   lost = if is_lost { meant.spelling[..] } else { "thimble" }
   expect offered(typed, lost) == slowly_offered(typed, lost)
 }

@@ -54,7 +54,7 @@ test "nothing that she tells before a word is found has the word in it" {
   for passage in passages {
     told.add("{passage.title} {passage.lead_in} ")
     for recollection in passage.lost.recollections { told.add("{recollection.text} ") }
-    for spelling in [passage.lost.word.spelling] + passage.lost.word.other_spellings {
+    for spelling in passage.lost.word.spellings() {
       expect not told.lower_ascii().contains(spelling)
     }
 
@@ -69,7 +69,7 @@ test "no other word of hers is taken for a lost one, or has one inside it" {
     for other in vocabulary.words {
       if other == lost { continue }
       expect not other.spelling.contains(lost.spelling)
-      expect not ([other.spelling] + other.other_spellings).any(typed => lost.answers_to(typed))
+      expect not other.spellings().any(typed => lost.answers_to(typed))
       expect not hearing.names(other.spelling, lost)
     }
   }

@@ -2,12 +2,31 @@
 //
 // A line there is a word's spellings, its respelling and its senses, as in `colour/color KU-lur
 // look`. A line in brackets gives senses to all of the words below it, up to the next such line.
-// A line has only one sound, so a synonym needs a line of its own. An irregular plural doesn't.
+// A line has only one sound, so a synonym needs a line of its own.
+//
+// Where a new form of a word belongs:
+//
+//   Form                                   Example           Place
+//   a variant spelling                     color             after a slash
+//   a misspelling that finds a lost word   thimbel           after a slash
+//   an irregular plural                    geese, irides     after a slash
+//   an ending that follows a pattern       knives, airmen    a rule in `endings.added_to`
+//   an ending that's oddly spelt           paid, monies      `endings.exceptions`
+//
+// She takes any of these as the word, but the place changes what she offers. What's after a slash
+// is a spelling. It takes endings, and slips are counted from it, so "geeze" is offered GOOSE. They
+// aren't counted from an ending, so "knivez" is offered nothing. That's why "leaves", "men" and
+// "women" have to stay listed, though rules make them too.
 import ./endings
 import ./meaning { Meaning }
 import ./sound { Sound }
 
-pub data Word { spelling: Text, other_spellings: List<Text>, sound: Sound, meaning: Meaning }
+pub data Word {
+  spelling: Text,               // the one that she says
+  other_spellings: List<Text>,  // variants, misspellings and irregular plurals, all treated alike
+  sound: Sound,
+  meaning: Meaning,
+}
 
 // The two ways in which one word can be near another.
 pub type Channel = meaning | sound
@@ -21,11 +40,14 @@ pub fn Word.overlap(self, other: Word, channel: Channel) -> Int {
   }
 }
 
+// All that are listed on its line, starting with the one that she says.
+pub fn Word.spellings(self) -> List<Text> { [@spelling] + @other_spellings }
+
 // Each way to type the word: any of its spellings, with or without an ending.
 pub fn Word.forms(self) -> List<Text> {
   claim result.has(@spelling)
 
-  spellings = [@spelling] + @other_spellings
+  spellings = @spellings()
   spellings + spellings.flat_map(spelling => endings.added_to(spelling))
 }
 
@@ -69,7 +91,7 @@ fn parse(text: Str) -> List<Word> {
 fn index(listed: [Word]) -> Map<Text, Int> {
   var by_form = Map<Text, Int>()
   for position, word in listed {
-    for spelling in [word.spelling] + word.other_spellings {
+    for spelling in word.spellings() {
       if by_form.has(spelling) { fail BadEntry.listed_twice(spelling) }
       by_form[spelling] = position
     }

@@ -33,6 +33,11 @@ test "a heading gives its senses to the words below it" {
   expect bee.meaning == meaning.of(["insect"])
 }
 
+test "a word's spellings are all those on its line" {
+  [word] = parse("mannequin/manikin/manequin MA-ni-kin figure") else panic("one word")
+  expect word.spellings() == ["mannequin", "manikin", "manequin"]
+}
+
 test "a mistake in a word list is refused" {
   expect parse("[tool]\npin") fails BadEntry.incomplete("pin")
   expect index(parse("[tool]\npin pin\npeg/pin peg")) fails BadEntry.listed_twice("pin")
@@ -53,7 +58,7 @@ test "a word is found by any spelling, with or without an ending" {
 
 test "every spelling is in lower-case letters, and finds its own word" {
   for word in words {
-    for spelling in [word.spelling] + word.other_spellings {
+    for spelling in word.spellings() {
       expect spelling.bytes.all(letter => letter is 'a'..='z')
       expect found(spelling) == word.spelling
       expect word.answers_to(spelling)

@@ -52,7 +52,7 @@ test "no slip in any spelling of the lost word makes her say it" {
   start = each(0..story.passages.size)
   lost = story.passages[start].lost.word
   var visit = Visit(story.passages, start)
-  for spelling in [lost.spelling] + lost.other_spellings {
+  for spelling in lost.spellings() {
     for typed in with_a_slip(spelling, alphabet).filter(typed => not lost.answers_to(typed)) {
       expect (typed, say(edit visit, typed).lower_ascii().contains(lost.spelling)) == (typed, false)
     }
