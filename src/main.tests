@@ -3,6 +3,8 @@
 import server/scenarios { HostProcess, becomes_true, main_host, run_command, start_command }
 import ./playing { unwrapped }
 
+const readme: Str = embed "../README.md"
+
 pub const goodbye = """
   "Off you go, then. Mind the pins." [To carry on from here, run the game with --save game]
   """
@@ -32,6 +34,16 @@ test "the whole story can be played through" with scenarios {
     )
     for row in game.stdout.lines() { expect row.char_count() < 80 }
   })
+}
+
+test "the example in README.md runs as shown" with scenarios {
+  (_, some(rest)) = readme.cut_text("```text\n") else panic("an example")
+  var typed = "", shown = ""
+  for row in rest.cut_text("```").0.lines() {
+    if row.is_empty() or row.starts_with(" ") { shown.add("{row}\n") } else { typed.add("{row}\n") }
+  }
+
+  with_game(() => { expect run_command("", input: typed).stdout.contains(shown) })
 }
 
 test "she answers each line as it's typed, whatever its bytes" with scenarios {
